@@ -1,0 +1,18 @@
+# Notes
+
+## Open questions
+- **Where do the files' numbers come from?** SPEC.md says "numbered files". Here the command numbers
+  them itself, in the byte order of their paths, so an archive needs no special names.
+- **Is a lost or added file a "changed" one?** SPEC.md calls the archive fixed. Such a file shifts
+  the other files' numbers, and a page has no room for names. So the page alone only shows that the
+  names differ. To name those files too, keep a list of the names, which the page vouches for.
+- **What if the design needs more than one sheet?** It's printed whole, with a warning.
+
+## Rules that must always hold
+1. No file's groups are all covered by the groups of as many other files as the tolerance allows.
+2. If no more files changed than the tolerance allows, an unchanged file is never blamed.
+3. A changed file is never cleared, unless one of its groups' sums matches by chance.
+4. If more suspects remain than the tolerance allows, the list is marked inconclusive.
+5. A mistake in copying the page is never blamed on a file: each line's check is tested first.
+6. No design that the command can build has fewer groups than the one that it chooses.
+7. Each file is read once, and the archive is never written to.
