@@ -1,0 +1,93 @@
+// Finite fields, whose order is a prime or a power of one.
+//
+// An element is a number below the order, read as a vector of digits in the prime's base. Elements
+// add digit by digit, with no carry. To multiply them, we find a linear feedback shift register
+// that visits every nonzero element, and take its states as the powers of a generator.
+//
+// Printed pages depend on exactly which field this builds, so its choices must never change.
+
+pub type Order = Int where 2 <= it <= 1 << 56
+
+pub type Field { pub readonly order: Order, sums: List<List<Size>>, products: List<List<Size>> }
+
+// The tables take order² entries. In a smallest design, that's about one for each file at most.
+pub fn Field.new(order: Order) -> Field {
+  require is_prime_power(order)
+
+  base = smallest_factor(order)
+  cycle = find_cycle(order, base)
+  Field {
+    order,
+    sums: List.filled_by(order, a => List.filled_by(order, b => add_digits(base, a, b))),
+    products: List.filled_by(order, a => List.filled_by(order, b => cycle.multiply(a, b))),
+  }
+}
+
+pub fn Field.add(self, a: Size, b: Size) -> Size { @sums[a][b] }
+
+pub fn Field.multiply(self, a: Size, b: Size) -> Size { @products[a][b] }
+
+pub fn is_prime_power(number: Order) -> Bool {
+  base = smallest_factor(number)
+  var rest: Int = number
+  while rest % base == 0 { rest /= base }
+  rest == 1
+}
+
+fn smallest_factor(number: Order) -> Order {
+  for factor in 2..number.isqrt() + 1 {
+    if number % factor == 0 { return factor }
+  }
+
+  number
+}
+
+fn add_digits(base: Order, a: Size, b: Size) -> Size {
+  if a == 0 and b == 0 { return 0 }
+  (a % base + b % base) % base + base * add_digits(base, a / base, b / base)
+}
+
+fn scale_digits(base: Order, factor: Size, a: Size) -> Size {
+  if a == 0 { return 0 }
+  factor * (a % base) % base + base * scale_digits(base, factor, a / base)
+}
+
+// One step of the shift register: the lowest digit drops out, and is fed back through the taps.
+fn shift(base: Order, taps: Size, state: Size) -> Size {
+  add_digits(base, state / base, scale_digits(base, state % base, taps))
+}
+
+// A shift register's states in order, starting from 1, and the position of each state.
+data Cycle { powers: List<Size>, logs: List<Size> }
+
+// Uses the lowest taps that work.
+fn find_cycle(order: Order, base: Order) -> Cycle {
+  for taps in 1..order {
+    if full_cycle(order, base, taps) is some(cycle) { return cycle }
+  }
+
+  panic("every finite field has a generator")
+}
+
+// Returns none unless the register visits every nonzero element, and then comes back to 1.
+fn full_cycle(order: Order, base: Order, taps: Size) -> Cycle? {
+  var powers = List<Size>(), logs = List.filled(order, Size(0))
+  var state: Size = 1
+  for exponent in 0..order - 1 {
+    powers.push(state)
+    logs[state] = exponent
+    state = shift(base, taps, state)
+  }
+
+  if state != 1 { return none }
+  for element in 1..order {
+    if powers[logs[element]] != element { return none }
+  }
+
+  Cycle { powers, logs }
+}
+
+fn Cycle.multiply(self, a: Size, b: Size) -> Size {
+  if a == 0 or b == 0 { return 0 }
+  @powers[(@logs[a] + @logs[b]) % @powers.size]
+}

@@ -1,0 +1,47 @@
+const small_orders = [2, 3, 4, 5, 7, 8, 9, 11, 13, 16, 17, 19, 23, 25, 27, 29, 31, 32, 37]
+
+test "the prime powers up to 40" {
+  for number in 2..=40 { expect is_prime_power(number) == small_orders.has(number) }
+}
+
+test "a prime's field is arithmetic modulo that prime" {
+  prime = each(2, 3, 11, 101)
+  field = Field.new(prime)
+  for a in 0..prime {
+    for b in 0..prime {
+      expect field.add(a, b) == (a + b) % prime
+      expect field.multiply(a, b) == a * b % prime
+    }
+  }
+}
+
+test "the field of four elements, worked by hand" {
+  field = Field.new(4)
+  expect "{field.sums}" == "[[0, 1, 2, 3], [1, 0, 3, 2], [2, 3, 0, 1], [3, 2, 1, 0]]"
+  expect "{field.products}" == "[[0, 0, 0, 0], [0, 1, 2, 3], [0, 2, 3, 1], [0, 3, 1, 2]]"
+}
+
+test "small fields obey the laws of arithmetic" {
+  for order in small_orders {
+    field = Field.new(order)
+    for a in 0..order {
+      for b in 0..order {
+        product = field.multiply(a, b)
+        expect (product == 0) == (a == 0 or b == 0)
+        for c in 0..order {
+          expect field.add(field.add(a, b), c) == field.add(a, field.add(b, c))
+          expect field.multiply(product, c) == field.multiply(a, field.multiply(b, c))
+          expect field.multiply(a, field.add(b, c)) == field.add(product, field.multiply(a, c))
+        }
+      }
+    }
+  }
+}
+
+test "the search finds a generator for every prime power up to 1,100" {
+  for order in 2..=1100 {
+    if is_prime_power(order) {
+      expect find_cycle(order, smallest_factor(order)).powers.size == order - 1
+    }
+  }
+}
