@@ -1,0 +1,48 @@
+const sample: List<Text> = ["files 12", "00a1b2c3d4 99e8f7a6b5", "end"]
+
+fn read_texts(input: [u8]) -> List<Text> { read(input).map(text => text.utf8_lossy()) }
+
+test "a line ends with zlib's CRC-32 of its number and text" {
+  expect print(["files 12"]) == "001 files 12".pad_end(71) + "2b555864\n"
+}
+
+test "lines read back, whatever their case and spacing" {
+  printed = print(sample)
+  expect read_texts(printed) == sample
+  expect read_texts(printed.upper_ascii().replace(" ", " \t").replace("\n", "\r\n\r\n ")) == sample
+}
+
+test "any one wrong character fails its own line's check" {
+  printed = print(sample)
+  for at in 80..159 {
+    for wrong in u8('!')..=u8('~') {
+      if wrong.lower_ascii() == printed[at] { continue }
+      var typed = copy printed.bytes
+      typed[at] = wrong
+      expect read(typed) fails :failed_checks([2])
+    }
+  }
+}
+
+test "so does swapping two neighbors" {
+  printed = print(sample)
+  for at in 80..158 {
+    if printed[at] == printed[at + 1] { continue }
+    var typed = copy printed.bytes
+    typed.swap(at, at + 1)
+    expect read(typed) fails :failed_checks([2])
+  }
+}
+
+test "every bad line is reported, by its place in the input" {
+  typed = "\n" + print(sample).replace("files", "flies").replace("end", "and")
+  expect read(typed) fails :failed_checks([2, 4])
+}
+
+test "a lost, repeated or moved line is noticed" {
+  printed = print(sample)
+  [a, b, c] = printed.lines() else panic("the sample has three lines")
+  expect read("{a}\n{c}") fails :out_of_place(2)
+  expect read("{a}\n{b}\n{b}\n{c}") fails :out_of_place(3)
+  expect read("{b}\n{a}\n{c}") fails :out_of_place(1)
+}
