@@ -1,0 +1,57 @@
+import system { FakeDisk }
+
+with Fs, Disk, FileInfo, FileControl = FakeDisk.new()
+
+fn readings() -> List<Reading> {
+  folder = io.Folder.open_to_read("archive")
+  read_all(folder, list_names(folder))
+}
+
+test "files are numbered in the byte order of their whole paths" {
+  for name in ["b", "a/z", "a.txt", ".hidden", "B"] { Fs.files["archive/{name}"] = [] }
+  io.make_folders("archive/empty")
+  names = list_names(io.Folder.open_to_read("archive"))
+  expect names.map(name => name.utf8_lossy()) == [".hidden", "B", "a.txt", "a/z", "b"]
+}
+
+// The digests in this file come from Python's hashlib.
+test "equal files have different digests" {
+  for name in ["a", "b"] { Fs.files["archive/{name}"] = "same".bytes }
+  expect readings() == [:digest(0x47d9300ab6), :digest(0x9a5cdb1cd3)]
+}
+
+test "a link's digest is that of its target's name" {
+  Fs.files["secret"] = "never read".bytes
+  io.make_folders("archive")
+  file_details.make_symlink("../secret", "archive/link")
+  expect readings() == [:digest(0xe7326a02b0)]
+}
+
+test "every byte counts, at the edges of the buffer" {
+  size = each(0, buffer_size - 1, buffer_size, buffer_size + 1, 2 * buffer_size)
+  contents = List.filled_by(size, at => u8(at % 251))
+  Fs.files["archive/a"] = contents
+  whole = sha256.sha256(concat([u64(0).be_bytes(), "f", contents]))
+  expect readings() == [:digest(Sum(whole.load_be64(0) >> 24))]
+}
+
+test "batches keep the files in order" {
+  for number in 0..2049 { Fs.files["archive/{number}"] = "{number}".bytes }
+  folder = io.Folder.open_to_read("archive")
+  names = list_names(folder)
+  var buffer = [u8(0); 3]
+  expect read_all(folder, names)
+    == List.filled_by(names.size, file => read_one(folder, file, names[file], edit buffer))
+}
+
+test "a file that can't be read doesn't stop the others" {
+  for name in ["a", "b"] { Fs.files["archive/{name}"] = "same".bytes }
+  Fs.denied = ["archive/a"]
+  expect readings() == [:unread(:denied), :digest(0x9a5cdb1cd3)]
+}
+
+test "a folder that can't be listed isn't passed over" {
+  Fs.files["archive/locked/a"] = []
+  Fs.denied = ["archive/locked"]
+  expect readings() fails io.Error { reason: :denied, .. }
+}
