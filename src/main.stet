@@ -4,14 +4,18 @@ import io
 import time
 import ./archive { Name }
 import ./design { Design }
+import ./diagnosis
+import ./lines
 import ./page { Page }
+import ./report
 import ./roster
 import ./shape { FileCount, Tolerance }
 import ./sums
 
 // Condenses an archive into a page of checksums, from which a few changed files can be named.
 type Command =
-  | record(archive: cli.File, RecordOptions)  // print the page for a folder
+  | record(archive: cli.File, RecordOptions)        // print the page for a folder
+  | check(archive: cli.File, page: cli.FileOrDash)  // compare a folder with its page
 
 data RecordOptions {
   tolerance: Tolerance = 3,  // how many changed files the page can name
@@ -20,9 +24,12 @@ data RecordOptions {
 Command is cli.Cli
 RecordOptions is cli.Cli { tolerance as "-t --tolerance" }
 
-table Outcome | exit_code: u8 {
-  success     | 0
-  couldnt_run | 2
+table Outcome  | exit_code: u8 {
+  success      | 0
+  changed      | 1
+  couldnt_run  | 2
+  inconclusive | 3
+  bad_page     | 4
 }
 
 fn main() -> u8 {
@@ -38,6 +45,19 @@ fn main() -> u8 {
 fn run(command: Command) -> Outcome {
   match command {
     :record(folder, options) => record(io.Folder.open_to_read(folder.path()), options.tolerance)
+    :check(folder, page_file) => {
+      typed = io.reader_or_stdin(page_file.path()).read_all()
+      recorded = page.read(typed) catch e {
+        io.write_stdout(match e {
+          lines.Damage(damage) => report.damaged_lines(damage)
+          page.Flaw(flaw) => report.flawed_page(flaw)
+        })
+
+        return :bad_page
+      }
+
+      check(io.Folder.open_to_read(folder.path()), recorded)
+    }
   }
 }
 
@@ -73,6 +93,24 @@ fn record(folder: io.Folder, tolerance: Tolerance) -> Outcome {
   }
 
   :success
+}
+
+fn check(folder: io.Folder, recorded: Page) -> Outcome {
+  names = archive.list_names(folder)
+  if not recorded.is_for(names) {
+    io.write_stdout(report.different_names(recorded, names.size))
+    return :inconclusive
+  }
+
+  readings = archive.read_all(folder, names)
+  digests = readings.map(reading => reading.digest_or_none())
+  found = diagnosis.diagnose(Design.new(recorded.shape), recorded.sums, digests)
+  io.write_stdout(report.findings(recorded, found, names, readings))
+  match found.verdict {
+    :intact => :success
+    :conclusive => :changed
+    :too_many_suspects | :contradictory => :inconclusive
+  }
 }
 
 fn warn(message: Str) { io.print_error("onepage: {message}") }

@@ -1,5 +1,5 @@
 // These tests run the real main on a simulated machine.
-import server/scenarios { CommandResult, main_host, run_command, write_file }
+import server/scenarios { CommandResult, main_host, remove_file, run_command, write_file }
 
 // Runs a scene on a machine whose folder `deeds` has the files 001.txt to 100.txt.
 fn with_archive(scene: fn()) {
@@ -40,5 +40,94 @@ test "record prints no page unless it can read the whole archive" with scenarios
     expect run_command("record deeds -t 0").exit_code == 2
     main_host().edit_disk((edit disk) => { disk.denied = [deed(7)] })
     expect run_command("record deeds") == refusal(2, "can't read 007.txt: access is denied")
+  })
+}
+
+// Also records the archive at tolerance 2 in the file `page`, and gives the scene that page's text.
+fn with_page(scene: fn(Str)) {
+  with_archive(() => {
+    printed = run_command("record deeds -t 2").stdout
+    write_file("page", printed)
+    scene(printed)
+  })
+}
+
+fn verdict(exit_code: Int, rows: [Str]) -> CommandResult {
+  CommandResult { exit_code, stdout: rows.join("\n") + "\n" }
+}
+
+test "an unchanged archive is intact" with scenarios {
+  with_page(printed => {
+    intact = verdict(0, ["INTACT: no change in 100 files"])
+    expect run_command("check deeds page") == intact
+    expect run_command("check deeds -", input: printed.upper_ascii()) == intact
+  })
+}
+
+type DeedNumber = Int where 1 <= it <= 100
+
+test "two files that swap their contents are named" (a: DeedNumber, b: DeedNumber) with scenarios {
+  if a == b { return }
+  with_page(_ => {
+    write_file(deed(a), "deed {b}")
+    write_file(deed(b), "deed {a}")
+    rows = [a, b].sorted().map(number => "changed {number} {number.zero_pad(3)}.txt")
+    expect run_command("check deeds page")
+      == verdict(1, ["CHANGED: 2 of 100 files", rows[0], rows[1]])
+  })
+}
+
+test "a file that can't be read is named" with scenarios {
+  with_page(_ => {
+    main_host().edit_disk((edit disk) => { disk.denied = [deed(7)] })
+    expect run_command("check deeds page")
+      == verdict(1, ["CHANGED: 1 of 100 files", "unreadable 7 007.txt (access is denied)"])
+  })
+}
+
+test "one change more than the tolerance is inconclusive" with scenarios {
+  with_page(_ => {
+    for number in 1..=3 { write_file(deed(number), "") }
+    expect run_command("check deeds page") == verdict(3, [
+      "INCONCLUSIVE: 3 suspects remain, and the tolerance is 2; some may be unchanged",
+      "suspect 1 001.txt",
+      "suspect 2 002.txt",
+      "suspect 3 003.txt",
+    ])
+  })
+}
+
+test "a wrong sum on a well-formed page is inconclusive" with scenarios {
+  with_page(printed => {
+    var forged = page.read(printed)
+    forged.sums[0].swap(0, 1)
+    expect run_command("check deeds -", input: forged.print()) == verdict(3, [
+      "INCONCLUSIVE: a group fails with no suspect in it; a changed file may not be listed",
+    ])
+  })
+}
+
+test "a damaged page blames no file, even one that changed" with scenarios {
+  with_page(printed => {
+    write_file(deed(1), "")
+    rows = printed.lines()
+    expect run_command("check deeds -", input: printed.replace("\n005 ", "\n005 0"))
+      == verdict(4, ["BAD PAGE: line 5 of the input fails its check"])
+    expect run_command("check deeds -", input: printed.replace(rows[4], ""))
+      == verdict(4, ["BAD PAGE: line 005 is missing or out of place"])
+    expect run_command("check deeds -", input: rows[..5].join("\n"))
+      == verdict(4, ["BAD PAGE: the page stops before its end line"])
+  })
+}
+
+test "a removed or renamed file doesn't get its neighbors blamed" with scenarios {
+  with_page(_ => {
+    differs = "INCONCLUSIVE: files were added, removed or renamed"
+    remove_file(deed(99))
+    expect run_command("check deeds page")
+      == verdict(3, ["{differs} (the page has 100, and the archive 99)"])
+    write_file(deed(101), "deed 99")
+    expect run_command("check deeds page")
+      == verdict(3, ["{differs} (the page has 100, and the archive 100)"])
   })
 }

@@ -10,7 +10,9 @@
 import codec
 import sha256
 import time
+import ./archive { Name }
 import ./lines
+import ./roster
 import ./shape { FileCount, Shape, Tolerance }
 import ./sums { Sum, sum_bits }
 
@@ -28,6 +30,11 @@ pub table Flaw   | message: Str {
   unknown_format | "this isn't a page in onepage's format 1"
   unfinished     | "the page stops before its end line"
   wrong_seal     | "the lines don't all come from the same page"
+}
+
+// Whether these are the names that were recorded. Any others would number the files differently.
+pub fn Page.is_for(self, names: [Name]) -> Bool {
+  names.size == @shape.files and roster.fingerprint(names) == @names
 }
 
 pub fn Page.print(self) -> Text {

@@ -34,6 +34,21 @@ ln -s .. archive/loop
 expect_exit 0 "$PROGRAM" record archive
 mv out page
 expect_text page 'files 104 '
+expect_exit 0 "$PROGRAM" check archive page
+
+# A copy is intact too, whatever its files' times and modes.
+cp -R archive copy
+chmod 400 copy/deeds/100
+expect_exit 0 "$PROGRAM" check copy - < page
+
+echo changed > "$odd_name"
+ln -sfn elsewhere archive/dangling
+expect_exit 1 "$PROGRAM" check archive page
+diff - out <<'END'
+CHANGED: 2 of 104 files
+changed 1 dangling
+changed 103 odd\x0a\xff
+END
 
 expect_exit 0 "$PROGRAM" --help
 expect_text out usage
