@@ -14,14 +14,20 @@ import ./sums
 
 // Condenses an archive into a page of checksums, from which a few changed files can be named.
 type Command =
-  | record(archive: cli.File, RecordOptions)        // print the page for a folder
-  | check(archive: cli.File, page: cli.FileOrDash)  // compare a folder with its page
+  | record(archive: cli.File, RecordOptions)                      // print the page for a folder
+  | check(archive: cli.File, page: cli.FileOrDash, CheckOptions)  // compare it with its page
+  | list(archive: cli.File)                                       // print its numbered names
 
 data RecordOptions {
   tolerance: Tolerance = 3,  // how many changed files the page can name
 }
 
+data CheckOptions {
+  list: cli.File?,  // what `list` printed, so that missing and added files can be named
+}
+
 Command is cli.Cli
+CheckOptions is cli.Cli
 RecordOptions is cli.Cli { tolerance as "-t --tolerance" }
 
 table Outcome  | exit_code: u8 {
@@ -45,7 +51,8 @@ fn main() -> u8 {
 fn run(command: Command) -> Outcome {
   match command {
     :record(folder, options) => record(io.Folder.open_to_read(folder.path()), options.tolerance)
-    :check(folder, page_file) => {
+    :list(folder) => list(io.Folder.open_to_read(folder.path()))
+    :check(folder, page_file, options) => {
       typed = io.reader_or_stdin(page_file.path()).read_all()
       recorded = page.read(typed) catch e {
         io.write_stdout(match e {
@@ -56,7 +63,7 @@ fn run(command: Command) -> Outcome {
         return :bad_page
       }
 
-      check(io.Folder.open_to_read(folder.path()), recorded)
+      check(io.Folder.open_to_read(folder.path()), recorded, options.list?.path())
     }
   }
 }
@@ -95,20 +102,35 @@ fn record(folder: io.Folder, tolerance: Tolerance) -> Outcome {
   :success
 }
 
-fn check(folder: io.Folder, recorded: Page) -> Outcome {
-  names = archive.list_names(folder)
-  if not recorded.is_for(names) {
-    io.write_stdout(report.different_names(recorded, names.size))
-    return :inconclusive
+fn list(folder: io.Folder) -> Outcome {
+  io.write_stdout(roster.print(archive.list_names(folder)))
+  :success
+}
+
+fn check(folder: io.Folder, recorded: Page, list_file: Path?) -> Outcome {
+  present = archive.list_names(folder)
+  if recorded.is_for(present) { return compare(folder, recorded, present, []) }
+
+  if list_file is some(path) {
+    if roster.read(io.read(path)) is some(listed) and recorded.is_for(listed) {
+      return compare(folder, recorded, listed, roster.additions(listed, present))
+    }
+
+    warn("the list doesn't match the page, so it wasn't used")
   }
 
+  io.write_stdout(report.different_names(recorded, present.size))
+  :inconclusive
+}
+
+fn compare(folder: io.Folder, recorded: Page, names: [Name], added: [Name]) -> Outcome {
   readings = archive.read_all(folder, names)
   digests = readings.map(reading => reading.digest_or_none())
   found = diagnosis.diagnose(Design.new(recorded.shape), recorded.sums, digests)
-  io.write_stdout(report.findings(recorded, found, names, readings))
+  io.write_stdout(report.findings(recorded, found, names, readings, added))
   match found.verdict {
-    :intact => :success
-    :conclusive => :changed
+    :intact if added.is_empty() => :success
+    :intact | :conclusive => :changed
     :too_many_suspects | :contradictory => :inconclusive
   }
 }

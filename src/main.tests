@@ -131,3 +131,32 @@ test "a removed or renamed file doesn't get its neighbors blamed" with scenarios
       == verdict(3, ["{differs} (the page has 100, and the archive 100)"])
   })
 }
+
+test "with the list, added and missing files are named beside changed ones" with scenarios {
+  with_page(_ => {
+    write_file("list", run_command("list deeds").stdout)
+    expect run_command("check deeds page --list list").exit_code == 0
+    write_file(deed(0), "")
+    expect run_command("check deeds page --list list")
+      == verdict(1, ["CHANGED: 0 of 100 files, and 1 added", "added 000.txt"])
+    remove_file(deed(5))
+    write_file(deed(60), "")
+    expect run_command("check deeds page --list list") == verdict(1, [
+      "CHANGED: 2 of 100 files, and 1 added",
+      "missing 5 005.txt",
+      "changed 60 060.txt",
+      "added 000.txt",
+    ])
+  })
+}
+
+test "a list that the page doesn't vouch for isn't used" with scenarios {
+  with_page(_ => {
+    write_file("list", run_command("list deeds").stdout.replace("009.txt", "009.text"))
+    remove_file(deed(5))
+    expect run_command("check deeds page --list list") == CommandResult {
+      ..run_command("check deeds page"),
+      stderr: "onepage: the list doesn't match the page, so it wasn't used\n",
+    }
+  })
+}

@@ -5,26 +5,35 @@ import ./lines
 import ./page { Flaw, Page }
 import ./roster
 
-// Returns the verdict on a line, and then a line for each suspect.
-pub fn findings(recorded: Page, found: Diagnosis, names: [Name], readings: [Reading]) -> Text {
-  var report = "{headline(recorded, found)}\n"
+// Returns the verdict on a line, and then a line for each suspect and each added file.
+pub fn findings(
+  recorded: Page,
+  found: Diagnosis,
+  names: [Name],
+  readings: [Reading],
+  added: [Name],
+) -> Text {
+  var report = "{headline(recorded, found, added.size)}\n"
   for file in found.suspects {
-    entry = "{file + 1} {roster.escape(names[file])}"
+    entry = roster.entry(file, names[file])
     report.add(match readings[file] {
+      :unread(:missing) => "missing {entry}\n"
       :unread(reason) => "unreadable {entry} ({reason})\n"
       :digest(_) if found.verdict is :conclusive => "changed {entry}\n"
       :digest(_) => "suspect {entry}\n"
     })
   }
 
+  for name in added { report.add("added {roster.escape(name)}\n") }
   report
 }
 
-fn headline(recorded: Page, found: Diagnosis) -> Text {
+fn headline(recorded: Page, found: Diagnosis, added: Size) -> Text {
   files = recorded.shape.files.with_noun("file", "files")
+  additions: Text = if added > 0 { ", and {added.with_commas()} added" } else { "" }
   match found.verdict {
-    :intact => "INTACT: no change in {files}"
-    :conclusive => "CHANGED: {found.suspects.size.with_commas()} of {files}"
+    :intact if added == 0 => "INTACT: no change in {files}"
+    :intact | :conclusive => "CHANGED: {found.suspects.size.with_commas()} of {files}{additions}"
     :too_many_suspects =>
       "INCONCLUSIVE: {found.suspects.size.with_commas()} suspects remain, and the tolerance is"
         + " {recorded.shape.tolerance}; some may be unchanged"

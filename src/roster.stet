@@ -1,4 +1,5 @@
 // The names of an archive's files, in the order that numbers them.
+import codec
 import sha256
 import ./archive { Name }
 
@@ -11,6 +12,33 @@ pub fn fingerprint(names: [Name]) -> u64 {
   }
 
   hash.digest().load_be64(0)
+}
+
+// Returns a line for each file, with its number and its name.
+pub fn print(names: [Name]) -> Text {
+  var text = ""
+  for file, name in names { text.add("{entry(file, name)}\n") }
+  text
+}
+
+// Reads what `print` wrote. Only the page's fingerprint can say whether the list is the right one.
+pub fn read(input: [u8]) -> List<Name>? {
+  var names = List<Name>()
+  for line in (try input.utf8()).lines() {
+    (_, name) = line.cut(' ')
+    names.push(try unescape(try name))
+  }
+
+  names
+}
+
+// People count files from 1.
+pub fn entry(file: Size, name: Name) -> Text { "{file + 1} {escape(name)}" }
+
+// Returns the names that are present but aren't listed.
+pub fn additions(listed: [Name], present: [Name]) -> List<Name> {
+  known = Set.of(listed)
+  present.filter(name => not known.has(name))
 }
 
 // Writes \xNN for each byte of a backslash, of invalid UTF-8, or of a character that could break
@@ -30,4 +58,17 @@ pub fn escape(name: [u8]) -> Text {
   }
 
   text
+}
+
+fn unescape(text: [u8]) -> Name? {
+  var name = List<u8>(), rest = text
+  while rest.find('\\') is some(at) {
+    digits = try (try rest.slice(at + 1, at + 4)).strip_prefix("x")
+    name.extend(rest[..at])
+    name.extend(try codec.from_hex(digits))
+    rest = rest[at + 4..]
+  }
+
+  name.extend(rest)
+  name
 }

@@ -8,3 +8,16 @@ test "only awkward bytes are escaped" {
   expect escape("1998/café menu.pdf") == "1998/café menu.pdf"
   expect escape(['a', '\n', '\\', 0xff]) == `a\x0a\x5c\xff`
 }
+
+test "a list reads back, whatever bytes its names have" (names: List<Name>) {
+  expect read(print(names)) == names
+}
+
+test "so do names that look like escapes, or have spaces at their ends" {
+  names = names_of([`\x41`, " a ", "b\r"])
+  expect read(print(names)) == names
+}
+
+test "a broken line is refused" {
+  expect read(each("1", `1 a\`, `1 \x4`, `1 \y41`, `1 \xzz`)) is none
+}

@@ -50,5 +50,12 @@ changed 1 dangling
 changed 103 odd\x0a\xff
 END
 
+# With a list of the names, a lost file can be named too.
+"$PROGRAM" list copy > list
+rm "$odd_name"
+expect_exit 3 "$PROGRAM" check archive page
+expect_exit 1 "$PROGRAM" check archive page --list list
+expect_text out 'missing 103 odd\x0a\xff'
+
 expect_exit 0 "$PROGRAM" --help
 expect_text out usage
