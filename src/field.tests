@@ -45,3 +45,9 @@ test "the search finds a generator for every prime power up to 1,100" {
     }
   }
 }
+
+test "the generators that printed pages depend on" {
+  expect find_cycle(8, 2).powers == [1, 5, 7, 6, 3, 4, 2]
+  expect find_cycle(9, 3).powers == [1, 4, 5, 6, 2, 8, 7, 3]
+  expect find_cycle(16, 2).powers == [1, 9, 13, 15, 14, 7, 10, 5, 11, 12, 6, 3, 8, 4, 2]
+}

@@ -1,0 +1,86 @@
+#!/usr/bin/env python3
+"""Runs the built program on 100,000 files, and compares its page with one worked out here."""
+import hashlib
+import os
+import subprocess
+import zlib
+from pathlib import Path
+
+FILES, TOLERANCE, PRIME, DEGREE = 100_000, 2, 11, 4
+
+
+def name(file):
+    return f"box{file // 1000:03}/deed{file:06}"
+
+
+def contents(file):
+    return b"%d\n" % file * (5_000_000 if file == 7 else 10)
+
+
+def expected_page(date):
+    points = TOLERANCE * DEGREE
+    sums = [0] * (points * PRIME + (FILES - 1) // PRIME**DEGREE + 1)
+    names = hashlib.sha256()
+    for file in range(FILES):
+        names.update(len(name(file)).to_bytes(8, "big") + name(file).encode())
+        digest = hashlib.sha256(file.to_bytes(8, "big") + b"f" + contents(file)).hexdigest()
+        digits = [file // PRIME**power % PRIME for power in range(DEGREE + 1)]
+        values = [sum(d * x**power for power, d in enumerate(digits)) % PRIME for x in range(points)]
+        for point, value in enumerate(values + [digits[-1]]):
+            sums[point * PRIME + value] += int(digest[:10], 16)
+
+    words = [f"{total % 2**40:010x}" for total in sums]
+    body = [
+        f"onepage format 1 recorded {date}",
+        f"files {FILES} names {names.hexdigest()[:16]}",
+        f"tolerance {TOLERANCE} field {PRIME} degree {DEGREE} groups {len(sums)}",
+    ] + [" ".join(words[at : at + 6]) for at in range(0, len(words), 6)]
+    body.append("end seal " + hashlib.sha256("\n".join(body).encode()).hexdigest()[:16])
+    numbered = [f"{number:03} {text}" for number, text in enumerate(body, 1)]
+    return [f"{line:70} {zlib.crc32(line.encode()):08x}" for line in numbered]
+
+
+def bytes_read():
+    """Linux's count for this process and its finished children, or None where there's no count."""
+    counts = Path("/proc/self/io")
+    return int(counts.read_text().split()[1]) if counts.exists() else None
+
+
+def run(exit_code, *arguments):
+    before = bytes_read()
+    done = subprocess.run([os.environ["PROGRAM"], *arguments], capture_output=True, text=True)
+    assert (done.returncode, done.stderr) == (exit_code, ""), done
+    if before is not None:
+        # Each file is read once. The margin is for the page, and for starting the program.
+        excess = bytes_read() - before - archive_size
+        assert 0 <= excess < 100_000, excess
+    return done.stdout.splitlines()
+
+
+def flip_last_bit(file):
+    Path("archive", name(file)).write_bytes(contents(file)[:-1] + b"\x0b")
+
+
+archive_size = 0
+for file in range(FILES):
+    path = Path("archive", name(file))
+    path.parent.mkdir(parents=True, exist_ok=True)
+    archive_size += path.write_bytes(contents(file))
+
+page = run(0, "record", "archive", "--tolerance", str(TOLERANCE))
+assert page == expected_page(page[0].split()[5]), page
+Path("page").write_text("\n".join(page))
+assert run(0, "check", "archive", "page") == ["INTACT: no change in 100,000 files"]
+
+flip_last_bit(7)
+flip_last_bit(99_999)
+assert run(1, "check", "archive", "page") == [
+    "CHANGED: 2 of 100,000 files",
+    f"changed 8 {name(7)}",
+    f"changed 100000 {name(99_999)}",
+]
+
+flip_last_bit(31_415)
+report = run(3, "check", "archive", "page")
+assert report[0].startswith("INCONCLUSIVE"), report
+assert all(f"suspect {file + 1} {name(file)}" in report for file in [7, 31_415, 99_999]), report
