@@ -28,13 +28,29 @@ pub fn Field.add(self, a: Size, b: Size) -> Size { @sums[a][b] }
 pub fn Field.multiply(self, a: Size, b: Size) -> Size { @products[a][b] }
 
 pub fn is_prime_power(number: Order) -> Bool {
+  claim result == is_power_of(number, smallest_factor(number))
+  claim if number == 2 { result }
+
   base = smallest_factor(number)
   var rest: Int = number
-  while rest % base == 0 { rest /= base }
+  while rest % base == 0 {
+    invariant rest >= 1 and is_power_of(rest, base) == is_power_of(number, base)
+
+    rest /= base
+  }
+
   rest == 1
 }
 
+spec fn is_power_of(number: Int, base: Order) -> Bool {
+  decreases number
+
+  if number <= 1 { number == 1 } else { number % base == 0 and is_power_of(number / base, base) }
+}
+
 fn smallest_factor(number: Order) -> Order {
+  claim number % result == 0
+
   for factor in 2..number.isqrt() + 1 {
     if number % factor == 0 { return factor }
   }

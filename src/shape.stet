@@ -17,9 +17,16 @@ pub data Shape { files: FileCount, tolerance: Tolerance, order: Order, degree: S
 
 // Whether the field exists, and has a point for each round and a polynomial for each file.
 pub fn Shape.is_sound(self) -> Bool {
+  claim result == (@has_room() and field.is_prime_power(@order))
+
   @degree <= @order / @tolerance
     and (@degree == 0 or @leading_coefficient(@files - 1) < @order)
     and field.is_prime_power(@order)
+}
+
+pub spec fn Shape.has_room(self) -> Bool {
+  @tolerance * @degree <= @order
+    and (@degree == 0 or without_digits(@files - 1, @order, @degree) < @order)
 }
 
 // How many rounds use a point of the field. It's also the index of the last round.
@@ -32,23 +39,65 @@ pub fn Shape.width(self, round: Size) -> Size {
   if round < @points() { @order } else { @leading_coefficient(@files - 1) + 1 }
 }
 
-pub fn Shape.groups(self) -> Int { @points() * @order + @width(@points()) }
+pub fn Shape.groups(self) -> Int {
+  claim result == @exact_groups()
+
+  @points() * @order + @width(@points())
+}
+
+spec fn Shape.exact_groups(self) -> Int {
+  @tolerance * @degree * @order + without_digits(@files - 1, @order, @degree) + 1
+}
 
 pub fn Shape.leading_coefficient(self, file: Size) -> Size {
+  claim result == without_digits(file, @order, @degree)
+
   var rest = file
-  for _ in 0..@degree { rest /= @order }
+  for dropped in 0..@degree {
+    invariant without_digits(rest, @order, @degree - dropped)
+      == without_digits(file, @order, @degree)
+
+    rest /= @order
+  }
+
   rest
+}
+
+// A number without its lowest `count` digits.
+pub spec fn without_digits(number: Int, base: Order, count: Int) -> Int {
+  claim if number >= 0 { 0 <= result <= number }
+
+  if count <= 0 { number } else { without_digits(number / base, base, count - 1) }
 }
 
 // Returns the sound shape with the fewest groups. A tie goes to the smaller field, and then to the
 // lower degree. Printed pages depend on that choice.
 pub fn smallest(files: FileCount, tolerance: Tolerance) -> Shape {
+  claim result.files == files and result.tolerance == tolerance and result.is_sound()
+  claim every order: Order {
+    every degree: Size { is_no_larger(result, order, degree) }
+  }
+
+  // The page is never longer than a checksum for each file would be.
+  claim result.groups() <= files
+
   var best = Shape { files, tolerance, order: 2, degree: 0 }
   var order: Order = 2
 
   // Above degree 0, a shape has more than `tolerance * order` groups.
   while order <= best.groups() / tolerance {
+    invariant best.files == files and best.tolerance == tolerance and best.is_sound()
+    invariant best.groups() <= files
+    invariant every smaller in 2..order {
+      every degree: Size { is_no_larger(best, smaller, degree) }
+    }
+
+    spec earlier = best
     for degree in 1..order / tolerance + 1 {
+      invariant best.files == files and best.tolerance == tolerance and best.is_sound()
+      invariant best.groups() <= earlier.groups()
+      invariant every lower in 0..degree { is_no_larger(best, order, lower) }
+
       candidate = Shape { files, tolerance, order, degree }
       if candidate.is_sound() and candidate.groups() < best.groups() { best = candidate }
     }
@@ -56,5 +105,26 @@ pub fn smallest(files: FileCount, tolerance: Tolerance) -> Shape {
     order += 1
   }
 
+  prove every larger: Order {
+    every degree: Size {
+      if larger >= order { is_no_larger(best, larger, degree) }
+    }
+  } by {
+    large_fields_lose(best, larger, degree)
+  }
+
   best
+}
+
+spec fn is_no_larger(best: Shape, order: Order, degree: Size) -> Bool {
+  other = Shape { ..best, order, degree }
+  not other.is_sound() or best.exact_groups() <= other.exact_groups()
+}
+
+proof fn large_fields_lose(best: Shape, order: Order, degree: Size) {
+  claim if best.exact_groups() <= best.files and order > best.exact_groups() / best.tolerance {
+    is_no_larger(best, order, degree)
+  }
+
+  prove if degree >= 1 { best.tolerance * degree * order >= order * best.tolerance }
 }
