@@ -17,8 +17,8 @@ test "a prime's field is arithmetic modulo that prime" {
 
 test "the field of four elements, worked by hand" {
   field = Field.new(4)
-  expect "{field.sums}" == "[[0, 1, 2, 3], [1, 0, 3, 2], [2, 3, 0, 1], [3, 2, 1, 0]]"
-  expect "{field.products}" == "[[0, 0, 0, 0], [0, 1, 2, 3], [0, 2, 3, 1], [0, 3, 1, 2]]"
+  expect "{field.tables.sums}" == "[[0, 1, 2, 3], [1, 0, 3, 2], [2, 3, 0, 1], [3, 2, 1, 0]]"
+  expect "{field.tables.products}" == "[[0, 0, 0, 0], [0, 1, 2, 3], [0, 2, 3, 1], [0, 3, 1, 2]]"
 }
 
 test "small fields obey the laws of arithmetic" {
