@@ -1,11 +1,55 @@
 // Assigns files to groups. shape.stet explains the construction.
+part proofs/design
+
 import ./field { Field }
-import ./shape { Shape }
+import ./shape { Shape, without_digits }
 
 pub type Design { pub readonly shape: Shape, field: Field }
+  claim @shape.has_room() and @field.order == @shape.order
+
+// The one group that a file is in, in a round.
+pub spec fn Design.group_of(self, file: Int, round: Int) -> Int {
+  opaque
+  if round < @shape.tolerance * @shape.degree {
+    value_at(@field, file, round)
+  } else {
+    without_digits(file, @shape.order, @shape.degree)
+  }
+}
+
+spec fn value_at(field: Field, polynomial: Int, point: Int) -> Int {
+  decreases polynomial
+
+  if polynomial <= 0 { return 0 }
+  field.plus(
+    field.times(point, value_at(field, polynomial / field.order, point)),
+    polynomial % field.order,
+  )
+}
+
+// Whether each of a file's groups has one of the others in it.
+pub spec fn Design.is_covered(self, file: Int, others: [Int]) -> Bool {
+  every round in 0..@shape.exact_rounds() {
+    any other in others { @group_of(other, round) == @group_of(file, round) }
+  }
+}
+
+// No file's groups are all covered by the groups of as many other files as the tolerance allows.
+pub proof fn no_file_is_covered(design: Design, file: Int, others: [Int]) {
+  require 0 <= file < design.shape.files, others.size <= design.shape.tolerance
+  require every other in others { 0 <= other < design.shape.files and other != file }
+  claim not design.is_covered(file, others)
+
+  few_rounds_are_covered(design, file, others)
+  prove others.size * design.shape.degree <= design.shape.tolerance * design.shape.degree
+  if design.is_covered(file, others) {
+    a_cover_takes_every_round(design, file, others, design.shape.exact_rounds())
+  }
+}
 
 pub fn Design.new(shape: Shape) -> Design {
   require shape.is_sound()
+  claim result.shape == shape
 
   Design { shape, field: Field.new(shape.order) }
 }
@@ -13,6 +57,8 @@ pub fn Design.new(shape: Shape) -> Design {
 // Returns the group of every file in one round.
 pub fn Design.groups_in(self, round: Size) -> List<Size> {
   require round < @shape.rounds()
+  claim result.size == @shape.files
+  claim every file in 0..@shape.files { result[file] == @group_of(file, round) }
 
   if round < @shape.points() {
     values_at(@field, round, @shape.files)
@@ -25,11 +71,22 @@ pub fn Design.groups_in(self, round: Size) -> List<Size> {
 // times polynomial n / order, whose value is already known. So each takes a single step of
 // Horner's rule, and a run of `order` neighbors shares that step's product.
 fn values_at(field: Field, point: Size, count: Size) -> List<Size> {
+  require point < field.order
+  claim result.size == count and every n in 0..count { result[n] == value_at(field, n, point) }
+
   var values = List.filled(count, Size(0))
   for run in 0..count.ceil_div(field.order) {
+    invariant values.size == count and (count == 0 or values[0] == 0)
+    invariant every n in 0..min(run * field.order, count) { values[n] == value_at(field, n, point) }
+
+    prove run == 0 or run < run * field.order
     first = run * field.order
     product = field.multiply(point, values[run])
     for constant in 0..min(field.order, count - first) {
+      invariant values.size == count and values[0] == 0
+      invariant every n in 0..first + constant { values[n] == value_at(field, n, point) }
+
+      proof horner_step(field, run, constant, point)
       values[first + constant] = field.add(product, constant)
     }
   }

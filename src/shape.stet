@@ -34,6 +34,8 @@ pub fn Shape.points(self) -> Size { @tolerance * @degree }
 
 pub fn Shape.rounds(self) -> Size { @points() + 1 }
 
+pub spec fn Shape.exact_rounds(self) -> Int { @tolerance * @degree + 1 }
+
 // How many groups a round has.
 pub fn Shape.width(self, round: Size) -> Size {
   if round < @points() { @order } else { @leading_coefficient(@files - 1) + 1 }

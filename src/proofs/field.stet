@@ -260,3 +260,69 @@ proof fn tables_make_a_field(tables: Tables, order: Order, base: Order, cycle: C
     laws_hold(tables, order, base, cycle, a, b, c)
   }
 }
+
+// The rest of this file is for other modules' proofs, and uses only the laws.
+
+pub spec fn Field.has(self, a: Int) -> Bool { 0 <= a < @order }
+
+pub proof fn Field.laws(self, a: Int, b: Int, c: Int) {
+  require @has(a), @has(b), @has(c)
+  claim @tables.obey_laws(@order, a, b, c)
+}
+
+spec fn Field.minus_one(self) -> Int {
+  range_list(0, @order).first_where(a => @plus(1, a) == 0) else 0
+}
+
+spec fn Field.negative(self, a: Int) -> Int { @times(a, @minus_one()) }
+
+pub spec fn Field.minus(self, a: Int, b: Int) -> Int {
+  opaque
+  @plus(@negative(b), a)
+}
+
+proof fn Field.negative_cancels(self, a: Int) {
+  require @has(a)
+  claim @has(@negative(a)) and @plus(a, @negative(a)) == 0
+
+  prove every b in 0..@order { range_list(0, @order)[b] == b }
+  prove @has(@minus_one()) and @plus(1, @minus_one()) == 0
+
+  @laws(a, 1, @minus_one())
+  @laws(a, @minus_one(), 0)
+  @laws(a, 0, 0)
+}
+
+pub proof fn Field.difference_adds_back(self, a: Int, b: Int) {
+  require @has(a), @has(b)
+  claim @has(@minus(a, b)) and @plus(b, @minus(a, b)) == a
+
+  @negative_cancels(b)
+  @laws(b, @negative(b), a)
+  @laws(@negative(b), a, 0)
+  @laws(a, 0, 0)
+}
+
+pub proof fn Field.sums_cancel(self, a: Int, b: Int, c: Int) {
+  require @has(a), @has(b), @has(c), @plus(a, b) == @plus(a, c)
+  claim b == c
+
+  @negative_cancels(a)
+  @laws(@negative(a), a, b)
+  @laws(@negative(a), a, c)
+  @laws(b, 0, 0)
+  @laws(c, 0, 0)
+}
+
+pub proof fn Field.products_cancel(self, a: Int, b: Int, c: Int) {
+  require @has(a), @has(b), @has(c), a != 0, @times(a, b) == @times(a, c)
+  claim b == c
+
+  spec gap = @minus(c, b)
+  @difference_adds_back(c, b)
+  @laws(a, b, gap)
+  @laws(a, gap, 0)
+  @laws(@times(a, b), 0, 0)
+  @sums_cancel(@times(a, b), @times(a, gap), 0)
+  @laws(b, 0, 0)
+}
