@@ -1,5 +1,7 @@
 // Compares an archive's digests with the sums on its page, and says which files changed.
-import ./design { Design }
+part proofs/diagnosis
+
+import ./design { Design, no_file_is_covered }
 import ./sums { Sum }
 
 pub type Verdict =
@@ -11,9 +13,100 @@ pub type Verdict =
 // The suspects are the files that no matching group clears, in order.
 pub data Diagnosis { verdict: Verdict, suspects: List<Size> }
 
+// A group matches if all of its files were read, and their digests add up to the recorded sum.
+pub spec fn is_match(
+  design: Design,
+  recorded: [List<Sum>],
+  digests: [Sum?],
+  round: Int,
+  group: Int,
+) -> Bool {
+  opaque
+  0 <= round < recorded.size
+    and 0 <= group < recorded[round].size
+    and recorded[round][group]
+      == sums.of_group(design, digests.map(digest => digest else 0), round, group)
+    and every file in 0..digests.size {
+      design.group_of(file, round) != group or digests[file] is not none
+    }
+}
+
+pub spec fn is_cleared(design: Design, recorded: [List<Sum>], digests: [Sum?], file: Int) -> Bool {
+  any round in 0..design.shape.exact_rounds() {
+    is_match(design, recorded, digests, round, design.group_of(file, round))
+  }
+}
+
+// If no more files changed than the tolerance allows, an unchanged file is never blamed.
+pub proof fn no_unchanged_file_is_blamed(
+  design: Design,
+  recorded: [List<Sum>],
+  before: [Sum],
+  after: [Sum?],
+  changed: [Int],
+) {
+  require sums.are_all_right(recorded, design, before)
+  require is_within_tolerance(design, before, after, changed)
+  claim if diagnose(design, recorded, after) returns found {
+    every file in found.suspects { changed.has(file) }
+  }
+
+  prove every file in 0..design.shape.files {
+    if not changed.has(file) { is_cleared(design, recorded, after, file) }
+  } by {
+    unchanged_file_is_cleared(design, recorded, before, after, changed, file)
+  }
+}
+
+// If just one file's digest changed, that file is always listed. Several changes could cancel.
+pub proof fn a_lone_change_is_found(
+  design: Design,
+  recorded: [List<Sum>],
+  before: [Sum],
+  after: [Sum?],
+  file: Size,
+) {
+  require sums.are_all_right(recorded, design, before)
+  require is_within_tolerance(design, before, after, [file]), after[file] != before[file]
+  claim if diagnose(design, recorded, after) returns found { found.suspects.has(file) }
+
+  prove every round in 0..recorded.size {
+    not is_match(design, recorded, after, round, design.group_of(file, round))
+  } by {
+    lone_change_fails(design, recorded, before, after, file, round)
+  }
+}
+
+// Whether `changed` has every file that differs, and no more files than the tolerance.
+pub spec fn is_within_tolerance(
+  design: Design,
+  before: [Sum],
+  after: [Sum?],
+  changed: [Int],
+) -> Bool {
+  before.size == design.shape.files
+    and after.size == before.size
+    and changed.size <= design.shape.tolerance
+    and (every file in changed { 0 <= file < before.size })
+    and every file in 0..before.size { changed.has(file) or after[file] == before[file] }
+}
+
 // A digest is none if the file couldn't be read. None of that file's groups can match.
 pub fn diagnose(design: Design, recorded: [List<Sum>], digests: [Sum?]) -> Diagnosis {
   require digests.size == design.shape.files
+  claim every file in result.suspects {
+    file < digests.size and not is_cleared(design, recorded, digests, file)
+  }
+
+  claim every file in 0..digests.size {
+    result.suspects.has(file) or is_cleared(design, recorded, digests, file)
+  }
+
+  claim (result.verdict is :too_many_suspects) == (result.suspects.size > design.shape.tolerance)
+  claim if result.verdict is :intact { result.suspects.is_empty() }
+
+  // No chance match of sums can hide a file that couldn't be read.
+  claim every file in 0..digests.size { digests[file] is not none or result.suspects.has(file) }
 
   matches = matching_groups(design, recorded, digests)
   suspects = uncleared_files(design, matches)
@@ -32,19 +125,47 @@ pub fn diagnose(design: Design, recorded: [List<Sum>], digests: [Sum?]) -> Diagn
 
 // Returns whether each group matches, as a list for each round.
 fn matching_groups(design: Design, recorded: [List<Sum>], digests: [Sum?]) -> List<List<Bool>> {
+  claim result.size == design.shape.exact_rounds()
+  claim every round in 0..result.size {
+    are_matches(result[round], design, recorded, digests, round)
+  }
+
   var matches = List<List<Bool>>()
   for round in 0..design.shape.rounds() {
-    matches.push(matches_in_round(design.groups_in(round), recorded[round], digests))
+    invariant matches.size == round
+      and every done in 0..round { are_matches(matches[done], design, recorded, digests, done) }
+
+    matches.push(matches_in_round(design, recorded, digests, round))
   }
 
   matches
 }
 
-fn matches_in_round(groups: [Size], recorded: [Sum], digests: [Sum?]) -> List<Bool> {
+fn matches_in_round(
+  design: Design,
+  recorded: [List<Sum>],
+  digests: [Sum?],
+  round: Size,
+) -> List<Bool> {
+  claim are_matches(result, design, recorded, digests, round)
+
+  groups = design.groups_in(round)
+  expected = recorded[round]
+
   // An unread file adds nothing here, and then its group is failed whatever the sum.
-  found = sums.of_round(groups, digests.map(digest => digest else 0), recorded.size)
-  var matches = List.filled_by(recorded.size, group => found[group] == recorded[group])
+  readable: List<Sum> = digests.map(digest => digest else 0)
+  found = sums.of_round(groups, readable, expected.size)
+  proof sums.totals_are_right(found, design, readable, round, groups)
+  var matches = List.filled_by(expected.size, group => found[group] == expected[group])
   for file, digest in digests {
+    invariant matches.size == expected.size
+    invariant every group in 0..matches.size {
+      matches[group]
+        == (found[group] == expected[group] and every done in 0..file {
+          design.group_of(done, round) != group or digests[done] is not none
+        })
+    }
+
     if digest is none { matches[groups[file]] = false }
   }
 
@@ -52,8 +173,13 @@ fn matches_in_round(groups: [Size], recorded: [Sum], digests: [Sum?]) -> List<Bo
 }
 
 fn uncleared_files(design: Design, matches: [List<Bool>]) -> List<Size> {
+  claim are_uncleared(result, design, matches, design.shape.exact_rounds())
+
   var files = List.filled_by(design.shape.files, file => Size(file))
+  prove every file in 0..design.shape.files { files[file] == file and files.has(file) }
   for round in 0..design.shape.rounds() {
+    invariant are_uncleared(files, design, matches, round)
+
     groups = design.groups_in(round)
     files.retain(file => not matches[round][groups[file]])
   }
