@@ -24,6 +24,8 @@ pub fn print(texts: [Text]) -> Text {
 
 // Returns the lines' texts, if every line passes its check and they're numbered in order.
 pub fn read(input: [u8]) -> List<List<u8>> fails Damage {
+  claim if succeeds { all_pass(input) }
+
   var passed = List<List<u8>>(), failed = List<Size>()
   for index, line in input.split('\n').list() {
     if line.trim().is_empty() { continue }
@@ -38,6 +40,10 @@ pub fn read(input: [u8]) -> List<List<u8>> fails Damage {
   }
 
   texts
+}
+
+pub spec fn all_pass(input: [u8]) -> Bool {
+  every line in input.parts('\n') { line.trim().is_empty() or checked(line) is not none }
 }
 
 // Returns a line as it was printed, without its check, or none if it fails that check.

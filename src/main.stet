@@ -39,6 +39,8 @@ table Outcome  | exit_code: u8 {
 }
 
 fn main() -> u8 {
+  claim never uses files except [files.read]
+
   command = cli.read<Command>("onepage") catch e { return cli.report(e) }
   outcome = run(command) catch e {
     warn(e.unquoted())
@@ -49,6 +51,13 @@ fn main() -> u8 {
 }
 
 fn run(command: Command) -> Outcome {
+  // No file is blamed except from a page that passed its checks, and under that page's names.
+  claim before report.findings(used, _, _, _, _) { page.read returned used }
+  claim before report.findings(used, _, names, _, _) { Page.is_for(used, names) returned true }
+
+  // There's one pass over the files' contents.
+  claim archive.read_all.calls.size <= 1
+
   match command {
     :record(folder, options) => record(io.Folder.open_to_read(folder.path()), options.tolerance)
     :list(folder) => list(io.Folder.open_to_read(folder.path()))

@@ -43,6 +43,8 @@ pub fn Page.print(self) -> Text {
 }
 
 pub fn read(input: [u8]) -> Page fails lines.Damage | Flaw {
+  claim if succeeds { lines.all_pass(input) }
+
   var body = lines.read(input).map(text => text.utf8_lossy())
   if body.is_empty() or not body[0].starts_with(title) { fail Flaw.unknown_format }
   last = body.remove(body.size - 1)
