@@ -6,6 +6,7 @@
 import crc
 
 const check_column = 71
+const byte_order_mark = "\u{feff}"  // Some editors begin a file with this, unseen.
 
 pub type Damage =
   | failed_checks(List<Size>)  // The positions of those lines in the input, counting from 1.
@@ -28,7 +29,7 @@ pub fn read(input: [u8]) -> List<List<u8>> fails Damage {
 
   var passed = List<List<u8>>(), failed = List<Size>()
   for index, line in input.split('\n').list() {
-    if line.trim().is_empty() { continue }
+    if visible(line).is_empty() { continue }
     if checked(line) is some(numbered) { passed.push(numbered) } else { failed.push(index + 1) }
   }
 
@@ -43,15 +44,17 @@ pub fn read(input: [u8]) -> List<List<u8>> fails Damage {
 }
 
 pub spec fn all_pass(input: [u8]) -> Bool {
-  every line in input.parts('\n') { line.trim().is_empty() or checked(line) is not none }
+  every line in input.parts('\n') { visible(line).is_empty() or checked(line) is not none }
 }
 
 // Returns a line as it was printed, without its check, or none if it fails that check.
 fn checked(line: [u8]) -> List<u8>? {
-  tidy = line.words().map(word => word.lower_ascii()).join(" ".bytes)
+  tidy = visible(line).words().map(word => word.lower_ascii()).join(" ".bytes)
   (numbered, check) = tidy.cut_last(' ')
   if (try check) == check_of(numbered).bytes { numbered } else { none }
 }
+
+fn visible(line: [u8]) -> [u8] { (line.strip_prefix(byte_order_mark) else line).trim() }
 
 fn check_of(numbered: [u8]) -> Text { Int(crc.crc32(0, numbered)).hex(8) }
 

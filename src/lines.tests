@@ -12,6 +12,10 @@ test "lines read back, whatever their case and spacing" {
   expect read_texts(printed.upper_ascii().replace(" ", " \t").replace("\n", "\r\n\r\n ")) == sample
 }
 
+test "an editor's byte order mark isn't a mistake" {
+  expect read_texts(each("\u{feff}", "\u{feff}\n") + print(sample)) == sample
+}
+
 test "any one wrong character fails its own line's check" {
   printed = print(sample)
   for at in 80..159 {
