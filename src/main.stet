@@ -59,7 +59,7 @@ fn run(command: Command) -> Outcome {
   claim archive.read_all.calls.size <= 1
 
   match command {
-    :record(folder, options) => record(io.Folder.open_to_read(folder.path()), options.tolerance)
+    :record(folder, options) => record(folder.path(), options.tolerance)
     :list(folder) => list(io.Folder.open_to_read(folder.path()))
     :check(folder, page_file, options) => {
       typed = io.reader_or_stdin(page_file.path()).read_all()
@@ -77,7 +77,14 @@ fn run(command: Command) -> Outcome {
   }
 }
 
-fn record(folder: io.Folder, tolerance: Tolerance) -> Outcome {
+fn record(path: Path, tolerance: Tolerance) -> Outcome {
+  // The page would record its own empty file, and never match the archive again.
+  if io.is_within("/dev/stdout", path) {
+    warn("the output file is inside the archive; remove it, and save the page elsewhere")
+    return :couldnt_run
+  }
+
+  folder = io.Folder.open_to_read(path)
   names = archive.list_names(folder)
   files = FileCount.of(names.size) else {
     warn("the archive has no files")

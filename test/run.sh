@@ -31,6 +31,10 @@ mkfifo archive/pipe
 ln -s nowhere archive/dangling
 ln -s .. archive/loop
 
+# The file `out` is inside this folder.
+expect_exit 2 "$PROGRAM" record .
+expect_text err 'the output file is inside the archive'
+
 expect_exit 0 "$PROGRAM" record archive
 mv out page
 expect_text page 'files 104 '
