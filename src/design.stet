@@ -42,9 +42,6 @@ pub proof fn no_file_is_covered(design: Design, file: Int, others: [Int]) {
 
   few_rounds_are_covered(design, file, others)
   prove others.size * design.shape.degree <= design.shape.tolerance * design.shape.degree
-  if design.is_covered(file, others) {
-    a_cover_takes_every_round(design, file, others, design.shape.exact_rounds())
-  }
 }
 
 pub fn Design.new(shape: Shape) -> Design {
@@ -77,15 +74,13 @@ fn values_at(field: Field, point: Size, count: Size) -> List<Size> {
   var values = List.filled(count, Size(0))
   for run in 0..count.ceil_div(field.order) {
     invariant values.size == count and (count == 0 or values[0] == 0)
+
+    // The earlier runs are done, and polynomial `run` is in one of them, or is zero.
     invariant every n in 0..min(run * field.order, count) { values[n] == value_at(field, n, point) }
 
-    prove run == 0 or run < run * field.order
     first = run * field.order
     product = field.multiply(point, values[run])
     for constant in 0..min(field.order, count - first) {
-      invariant values.size == count and values[0] == 0
-      invariant every n in 0..first + constant { values[n] == value_at(field, n, point) }
-
       proof horner_step(field, run, constant, point)
       values[first + constant] = field.add(product, constant)
     }

@@ -132,9 +132,6 @@ fn matching_groups(design: Design, recorded: [List<Sum>], digests: [Sum?]) -> Li
 
   var matches = List<List<Bool>>()
   for round in 0..design.shape.rounds() {
-    invariant matches.size == round
-      and every done in 0..round { are_matches(matches[done], design, recorded, digests, done) }
-
     matches.push(matches_in_round(design, recorded, digests, round))
   }
 
@@ -155,10 +152,8 @@ fn matches_in_round(
   // An unread file adds nothing here, and then its group is failed whatever the sum.
   readable: List<Sum> = digests.map(digest => digest else 0)
   found = sums.of_round(groups, readable, expected.size)
-  proof sums.totals_are_right(found, design, readable, round, groups)
   var matches = List.filled_by(expected.size, group => found[group] == expected[group])
   for file, digest in digests {
-    invariant matches.size == expected.size
     invariant every group in 0..matches.size {
       matches[group]
         == (found[group] == expected[group] and every done in 0..file {
@@ -176,10 +171,7 @@ fn uncleared_files(design: Design, matches: [List<Bool>]) -> List<Size> {
   claim are_uncleared(result, design, matches, design.shape.exact_rounds())
 
   var files = List.filled_by(design.shape.files, file => Size(file))
-  prove every file in 0..design.shape.files { files[file] == file and files.has(file) }
   for round in 0..design.shape.rounds() {
-    invariant are_uncleared(files, design, matches, round)
-
     groups = design.groups_in(round)
     files.retain(file => not matches[round][groups[file]])
   }

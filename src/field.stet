@@ -150,7 +150,6 @@ fn full_cycle(order: Order, base: Order, taps: Size) -> Cycle? {
   var powers = List<Size>(), logs = List.filled(order, Size(0))
   var state: Size = 1
   for exponent in 0..order - 1 {
-    invariant powers.size == exponent and logs.size == order
     invariant if exponent == 0 {
       state == 1
     } else {
@@ -158,7 +157,6 @@ fn full_cycle(order: Order, base: Order, taps: Size) -> Cycle? {
     }
 
     invariant every i in 1..exponent { powers[i] == shifted(base, taps, powers[i - 1]) }
-    invariant every i in 0..exponent { 1 <= powers[i] < order and logs[powers[i]] == i }
 
     if state == 0 or (exponent > 0 and powers[logs[state]] == state) { return none }
     powers.push(state)

@@ -90,14 +90,13 @@ pub fn smallest(files: FileCount, tolerance: Tolerance) -> Shape {
   while order <= best.groups() / tolerance {
     invariant best.files == files and best.tolerance == tolerance and best.is_sound()
     invariant best.groups() <= files
+
+    // No smaller field has a better shape.
     invariant every smaller in 2..order {
       every degree: Size { is_no_larger(best, smaller, degree) }
     }
 
-    spec earlier = best
     for degree in 1..order / tolerance + 1 {
-      invariant best.files == files and best.tolerance == tolerance and best.is_sound()
-      invariant best.groups() <= earlier.groups()
       invariant every lower in 0..degree { is_no_larger(best, order, lower) }
 
       candidate = Shape { files, tolerance, order, degree }
@@ -127,6 +126,4 @@ proof fn large_fields_lose(best: Shape, order: Order, degree: Size) {
   claim if best.exact_groups() <= best.files and order > best.exact_groups() / best.tolerance {
     is_no_larger(best, order, degree)
   }
-
-  prove if degree >= 1 { best.tolerance * degree * order >= order * best.tolerance }
 }

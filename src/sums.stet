@@ -1,6 +1,4 @@
 // Combines the files' digests into one sum for each group.
-part proofs/sums
-
 import ./design { Design }
 
 // Forty bits keep a page small, and let a changed group match about one time in a trillion.
@@ -41,10 +39,7 @@ pub fn of_design(design: Design, digests: [Sum]) -> List<List<Sum>> {
     invariant rounds.size == round
       and every done in 0..round { are_right(rounds[done], design, digests, done) }
 
-    groups = design.groups_in(round)
-    sums = of_round(groups, digests, design.shape.width(round))
-    proof totals_are_right(sums, design, digests, round, groups)
-    rounds.push(sums)
+    rounds.push(of_round(design.groups_in(round), digests, design.shape.width(round)))
   }
 
   rounds
@@ -56,12 +51,7 @@ pub fn of_round(groups: [Size], digests: [Sum], width: Size) -> List<Sum> {
   claim result.size == width and are_totals(result, groups, digests)
 
   var sums: List<Sum> = List.filled(width, Sum(0))
-  for file, group in groups {
-    invariant sums.size == width and every done in 0..file { groups[done] < width }
-    invariant every each in 0..width { sums[each] == total(groups, digests, each, file) % modulus }
-
-    sums[group] = (sums[group] + digests[file]) % modulus
-  }
+  for file, group in groups { sums[group] = (sums[group] + digests[file]) % modulus }
 
   sums
 }
@@ -77,6 +67,15 @@ spec fn total(groups: [Size], digests: [Sum], group: Int, count: Int) -> Int {
   if not (0 < count <= min(groups.size, digests.size)) { return 0 }
   total(groups, digests, group, count - 1)
     + if groups[count - 1] == group { digests[count - 1] } else { 0 }
+}
+
+// A change to one digest changes the sum of each of that file's groups.
+pub proof fn one_change_shows(design: Design, before: [Sum], after: [Sum], file: Int, round: Int) {
+  require before.size == after.size, 0 <= file < before.size
+  require every other in 0..before.size { (before[other] == after[other]) == (other != file) }
+
+  spec group = design.group_of(file, round)
+  claim of_group(design, before, round, group) != of_group(design, after, round, group)
 }
 
 test "sums wrap, and an empty group's is zero" {

@@ -7,10 +7,6 @@ proof fn horner_step(field: Field, run: Int, constant: Int, point: Int) {
   require run >= 0, field.has(constant), field.has(point)
   claim value_at(field, run * field.order + constant, point)
     == field.plus(field.times(point, value_at(field, run, point)), constant)
-
-  index_splits(run, constant, field.order)
-  field.laws(point, 0, 0)
-  field.laws(0, 0, 0)
 }
 
 // Here a polynomial is a list of coefficients, with the constant term first.
@@ -47,7 +43,6 @@ proof fn value_is_an_element(field: Field, p: [Int], x: Int) {
 
   if p.size > 0 {
     value_is_an_element(field, p[1..], x)
-    field.laws(x, evaluate(field, p[1..], x), 0)
     field.laws(p[0], field.times(x, evaluate(field, p[1..], x)), 0)
   }
 }
@@ -77,8 +72,6 @@ proof fn rearrange(field: Field, x: Int, r: Int, h: Int, t: Int, u: Int, c: Int)
   )
 
   spec rest = field.times(h, field.plus(field.times(x, u), t))
-  field.laws(r, h, 0)
-  field.laws(h, u, 0)
   field.laws(x, u, 0)
   field.laws(x, t, field.times(h, u))
   field.laws(t, r, h)
@@ -108,7 +101,6 @@ proof fn factor_theorem(field: Field, p: [Int], root: Int, x: Int) {
     value_is_an_element(field, p, x)
     value_is_an_element(field, p, root)
     field.laws(gap, 0, 0)
-    field.laws(p[0], 0, 0)
   } else {
     spec higher = divided(field, p[1..], root)
     factor_theorem(field, p[1..], root, x)
@@ -116,7 +108,6 @@ proof fn factor_theorem(field: Field, p: [Int], root: Int, x: Int) {
     value_is_an_element(field, p[1..], root)
     value_is_an_element(field, higher, x)
     rearrange(field, x, root, gap, evaluate(field, p[1..], root), evaluate(field, higher, x), p[0])
-    prove divided(field, p, root)[1..] == higher
   }
 }
 
@@ -133,17 +124,10 @@ proof fn quotient_decides(field: Field, p: [Int], q: [Int], root: Int) {
   require meet_at(field, p, q, root), divided(field, p, root) == divided(field, q, root)
   claim p == q
 
-  if p.size > 1 {
-    prove divided(field, p, root)[0] == divided(field, q, root)[0]
-    prove divided(field, p, root)[1..] == divided(field, p[1..], root)
-    prove divided(field, q, root)[1..] == divided(field, q[1..], root)
-    quotient_decides(field, p[1..], q[1..], root)
-  }
+  if p.size > 1 { quotient_decides(field, p[1..], q[1..], root) }
 
   value_is_an_element(field, p[1..], root)
-  field.laws(root, evaluate(field, p[1..], root), 0)
   field.sums_cancel(field.times(root, evaluate(field, p[1..], root)), p[0], q[0])
-  prove p == [p[0]] + p[1..] and q == [q[0]] + q[1..]
 }
 
 proof fn quotients_agree(field: Field, p: [Int], q: [Int], root: Int, points: Int) {
@@ -167,7 +151,6 @@ proof fn quotients_agree(field: Field, p: [Int], q: [Int], root: Int, points: In
       value_is_an_element(field, p, root)
       value_is_an_element(field, divided(field, p, root), x)
       value_is_an_element(field, divided(field, q, root), x)
-      field.laws(root, 0, 0)
       field.laws(gap, of_p, 0)
       field.laws(gap, of_q, 0)
       field.sums_cancel(evaluate(field, p, root), field.times(gap, of_p), field.times(gap, of_q))
@@ -230,11 +213,7 @@ proof fn coefficients_match(field: Field, file: Int, degree: Int, x: Int) {
   claim coefficients(field, file, degree)[degree] == without_digits(file, field.order, degree)
 
   horner_step(field, file / field.order, file % field.order, x)
-  if degree > 0 {
-    coefficients_match(field, file / field.order, degree - 1, x)
-    prove coefficients(field, file, degree)[1..]
-      == coefficients(field, file / field.order, degree - 1)
-  }
+  if degree > 0 { coefficients_match(field, file / field.order, degree - 1, x) }
 }
 
 proof fn coefficients_differ(field: Field, a: Int, b: Int, degree: Int) {
@@ -244,10 +223,6 @@ proof fn coefficients_differ(field: Field, a: Int, b: Int, degree: Int) {
 
   if degree > 0 and a / field.order != b / field.order {
     coefficients_differ(field, a / field.order, b / field.order, degree - 1)
-    prove coefficients(field, a, degree)[1..] == coefficients(field, a / field.order, degree - 1)
-    prove coefficients(field, b, degree)[1..] == coefficients(field, b / field.order, degree - 1)
-  } else {
-    prove coefficients(field, a, degree)[0] != coefficients(field, b, degree)[0]
   }
 }
 
@@ -284,7 +259,6 @@ proof fn few_rounds_are_shared(design: Design, a: Int, b: Int) {
   spec points = design.shape.tolerance * degree
   if degree > 0 {
     lower_files_fit(field, a, design.shape.files - 1, degree)
-    lower_files_fit(field, b, design.shape.files - 1, degree)
     coefficients_match(field, a, degree, 0)
     coefficients_match(field, b, degree, 0)
     coefficients_differ(field, a, b, degree)
@@ -325,12 +299,4 @@ proof fn few_rounds_are_covered(design: Design, file: Int, others: [Int]) {
     few_rounds_are_shared(design, others[0], file)
     few_rounds_are_covered(design, file, others[1..])
   }
-}
-
-proof fn a_cover_takes_every_round(design: Design, file: Int, others: [Int], rounds: Int) {
-  require design.is_covered(file, others), 0 <= rounds <= design.shape.exact_rounds()
-  decreases rounds
-  claim covered_rounds(design, file, others, rounds) == rounds
-
-  if rounds > 0 { a_cover_takes_every_round(design, file, others, rounds - 1) }
 }

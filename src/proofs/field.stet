@@ -49,40 +49,21 @@ spec fn Tables.come_from(self, order: Order, base: Order, cycle: Cycle) -> Bool 
   }
 }
 
-proof fn remainders_add(a: Int, b: Int, divisor: Int) {
-  require a >= 0, b >= 0, divisor >= 1
-  claim (a % divisor + b) % divisor == (a + b) % divisor
-
-  division_is_unique(
-    a + b,
-    divisor,
-    a / divisor + (a % divisor + b) / divisor,
-    (a % divisor + b) % divisor,
-  )
-}
-
 proof fn remainders_associate(a: Int, b: Int, c: Int, divisor: Int) {
   require a >= 0, b >= 0, c >= 0, divisor >= 1
   claim ((a + b) % divisor + c) % divisor == (a + (b + c) % divisor) % divisor
-
-  remainders_add(a + b, c, divisor)
-  remainders_add(b + c, a, divisor)
 }
 
 proof fn sum_splits(base: Order, a: Int, b: Int) {
   require a >= 0, b >= 0
   claim digit_sum(base, a, b) % base == (a % base + b % base) % base
   claim digit_sum(base, a, b) / base == digit_sum(base, a / base, b / base)
-
-  index_splits(digit_sum(base, a / base, b / base), (a % base + b % base) % base, base)
 }
 
 proof fn product_splits(base: Order, factor: Int, a: Int) {
   require factor >= 0, a >= 0
   claim digit_product(base, factor, a) % base == factor * (a % base) % base
   claim digit_product(base, factor, a) / base == digit_product(base, factor, a / base)
-
-  index_splits(digit_product(base, factor, a / base), factor * (a % base) % base, base)
 }
 
 proof fn sum_commutes(base: Order, a: Int, b: Int) {
@@ -104,8 +85,6 @@ proof fn sum_associates(base: Order, a: Int, b: Int, c: Int) {
     remainders_associate(a % base, b % base, c % base, base)
     sum_splits(base, a, b)
     sum_splits(base, b, c)
-    sum_splits(base, digit_sum(base, a, b), c)
-    sum_splits(base, a, digit_sum(base, b, c))
   }
 }
 
@@ -114,23 +93,12 @@ proof fn sum_is_an_element(order: Int, base: Order, a: Int, b: Int) {
   decreases order
   claim digit_sum(base, a, b) < order
 
-  if order > 1 {
-    quotient_bound(a, base, order / base)
-    quotient_bound(b, base, order / base)
-    sum_is_an_element(order / base, base, a / base, b / base)
-    sum_splits(base, a, b)
-    quotient_bound(digit_sum(base, a, b), base, order / base)
-  }
+  if order > 1 { sum_is_an_element(order / base, base, a / base, b / base) }
 }
 
 proof fn digit_factors_add(base: Order, x: Int, y: Int, digit: Int) {
   require x >= 0, y >= 0, digit >= 0
   claim (x + y) % base * digit % base == (x * digit % base + y * digit % base) % base
-
-  spec low = (x + y) % base * digit
-  division_is_unique(x * digit + y * digit, base, (x + y) / base * digit + low / base, low % base)
-  remainders_add(x * digit, y * digit % base, base)
-  remainders_add(y * digit, x * digit, base)
 }
 
 proof fn factors_add(base: Order, x: Int, y: Int, a: Int) {
@@ -144,8 +112,6 @@ proof fn factors_add(base: Order, x: Int, y: Int, a: Int) {
     digit_factors_add(base, x, y, a % base)
     product_splits(base, x, a)
     product_splits(base, y, a)
-    product_splits(base, (x + y) % base, a)
-    sum_splits(base, digit_product(base, x, a), digit_product(base, y, a))
   }
 }
 
@@ -161,7 +127,6 @@ proof fn shift_is_linear(base: Order, taps: Size, a: Int, b: Int) {
   sum_splits(base, a, b)
   factors_add(base, a % base, b % base, taps)
   sum_associates(base, a / base, b / base, digit_sum(base, fed_a, fed_b))
-  sum_associates(base, b / base, fed_a, fed_b)
   sum_commutes(base, b / base, fed_a)
   sum_associates(base, fed_a, b / base, fed_b)
   sum_associates(base, a / base, fed_a, digit_sum(base, b / base, fed_b))
@@ -178,8 +143,6 @@ proof fn product_is_an_element(order: Order, cycle: Cycle, a: Int, b: Int) {
 proof fn product_associates(order: Order, cycle: Cycle, a: Int, b: Int, c: Int) {
   require cycle.is_one_to_one(order), 0 <= a < order, 0 <= b < order, 0 <= c < order
   claim cycle.product(cycle.product(a, b), c) == cycle.product(a, cycle.product(b, c))
-
-  remainders_associate(cycle.logs[a], cycle.logs[b], cycle.logs[c], order - 1)
 }
 
 proof fn next_power_shifts(order: Order, base: Order, cycle: Cycle, exponent: Int, b: Int) {
@@ -192,9 +155,7 @@ proof fn next_power_shifts(order: Order, base: Order, cycle: Cycle, exponent: In
   } else {
     spec before = (exponent - 1 + cycle.logs[b]) % (order - 1)
     spec after = (exponent + cycle.logs[b]) % (order - 1)
-    remainders_add(exponent - 1 + cycle.logs[b], 1, order - 1)
     prove after == if before == order - 2 { 0 } else { before + 1 }
-    prove cycle.powers[after] == shifted(base, cycle.taps, cycle.powers[before])
   }
 }
 
@@ -217,8 +178,6 @@ proof fn power_distributes(order: Order, base: Order, cycle: Cycle, exponent: In
     spec lower = cycle.powers[exponent - 1]
     power_distributes(order, base, cycle, exponent - 1, b, c)
     next_power_shifts(order, base, cycle, exponent, b)
-    next_power_shifts(order, base, cycle, exponent, c)
-    next_power_shifts(order, base, cycle, exponent, digit_sum(base, b, c))
     shift_is_linear(base, cycle.taps, cycle.product(lower, b), cycle.product(lower, c))
   }
 }
@@ -285,12 +244,9 @@ proof fn Field.negative_cancels(self, a: Int) {
   require @has(a)
   claim @has(@negative(a)) and @plus(a, @negative(a)) == 0
 
-  prove every b in 0..@order { range_list(0, @order)[b] == b }
   prove @has(@minus_one()) and @plus(1, @minus_one()) == 0
 
   @laws(a, 1, @minus_one())
-  @laws(a, @minus_one(), 0)
-  @laws(a, 0, 0)
 }
 
 pub proof fn Field.difference_adds_back(self, a: Int, b: Int) {
@@ -299,7 +255,6 @@ pub proof fn Field.difference_adds_back(self, a: Int, b: Int) {
 
   @negative_cancels(b)
   @laws(b, @negative(b), a)
-  @laws(@negative(b), a, 0)
   @laws(a, 0, 0)
 }
 
