@@ -16,3 +16,17 @@
 5. A mistake in copying the page is never blamed on a file: each line's check is tested first.
 6. No design that the command can build has fewer groups than the one that it chooses.
 7. Each file is read once, and the archive is never written to.
+
+## Other rules
+- A printed page must stay readable. Any change to the numbering, digests, fields or choice of design
+  needs a new format number, and a reader for the old one.
+- Hidden files count. Empty folders, times, owners and modes don't.
+- A pipe, socket or device counts by its name alone, and isn't read.
+- `record` prints no page if the archive is empty, if any file can't be read, or if its output is
+  redirected into the archive.
+- A folder that can't be listed stops any command, with exit code 2.
+- In `check`, a missing or unreadable file counts toward the tolerance. An added one doesn't.
+- A group that fails though all its files were cleared also makes the result inconclusive.
+- `--list` is only read if the archive's names differ from the page's. A list that doesn't match the
+  page is ignored, with a warning.
+- The page's date is in UTC.

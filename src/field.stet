@@ -158,6 +158,7 @@ fn full_cycle(order: Order, base: Order, taps: Size) -> Cycle? {
 
     invariant every i in 1..exponent { powers[i] == shifted(base, taps, powers[i - 1]) }
 
+    // The register is stuck at zero, or has been here before.
     if state == 0 or (exponent > 0 and powers[logs[state]] == state) { return none }
     powers.push(state)
     logs[state] = exponent

@@ -29,6 +29,12 @@ test "a hundred million files fit on a sheet at tolerance 2, and six million at 
   expect printed.lines().all(line => line.size == 79)
 }
 
+test "the most files that fit on a sheet, as README.md gives them" {
+  (files, tolerance) = each((47_045_881, 3), (2_476_099, 4), (130_321, 5))
+  expect sample(files, tolerance, 1).print().count("\n") <= lines_per_sheet
+  expect sample(files + 1, tolerance, 1).print().count("\n") > lines_per_sheet
+}
+
 test "a page that's cut short is refused" {
   printed = sample(100, 2, 1).print()
   rows = printed.lines()
