@@ -1,10 +1,10 @@
 #!/usr/bin/env python3
-"""Runs the built program on 100,000 files, and compares its page with one worked out here."""
-import hashlib
+"""Runs the built program on 100,000 files, and compares its page with one from model.py."""
 import os
 import subprocess
-import zlib
 from pathlib import Path
+
+import model
 
 FILES, TOLERANCE, PRIME, DEGREE = 100_000, 2, 11, 4
 
@@ -15,29 +15,6 @@ def name(file):
 
 def contents(file):
     return b"%d\n" % file * (5_000_000 if file == 7 else 10)
-
-
-def expected_page(date):
-    points = TOLERANCE * DEGREE
-    sums = [0] * (points * PRIME + (FILES - 1) // PRIME**DEGREE + 1)
-    names = hashlib.sha256()
-    for file in range(FILES):
-        names.update(len(name(file)).to_bytes(8, "big") + name(file).encode())
-        digest = hashlib.sha256(file.to_bytes(8, "big") + b"f" + contents(file)).hexdigest()
-        digits = [file // PRIME**power % PRIME for power in range(DEGREE + 1)]
-        values = [sum(d * x**power for power, d in enumerate(digits)) % PRIME for x in range(points)]
-        for point, value in enumerate(values + [digits[-1]]):
-            sums[point * PRIME + value] += int(digest[:10], 16)
-
-    words = [f"{total % 2**40:010x}" for total in sums]
-    body = [
-        f"onepage format 1 recorded {date}",
-        f"files {FILES} names {names.hexdigest()[:16]}",
-        f"tolerance {TOLERANCE} field {PRIME} degree {DEGREE} groups {len(sums)}",
-    ] + [" ".join(words[at : at + 6]) for at in range(0, len(words), 6)]
-    body.append("end seal " + hashlib.sha256("\n".join(body).encode()).hexdigest()[:16])
-    numbered = [f"{number:03} {text}" for number, text in enumerate(body, 1)]
-    return [f"{line:70} {zlib.crc32(line.encode()):08x}" for line in numbered]
 
 
 def bytes_read():
@@ -68,7 +45,8 @@ for file in range(FILES):
     archive_size += path.write_bytes(contents(file))
 
 page = run(0, "record", "archive", "--tolerance", str(TOLERANCE))
-assert page == expected_page(page[0].split()[5]), page
+entries = {name(file).encode(): b"f" + contents(file) for file in range(FILES)}
+assert page == model.page(entries, page[0].split()[5], TOLERANCE, PRIME, DEGREE), page
 Path("page").write_text("\n".join(page))
 assert run(0, "check", "archive", "page") == ["INTACT: no change in 100,000 files"]
 
