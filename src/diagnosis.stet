@@ -37,6 +37,29 @@ pub spec fn is_cleared(design: Design, recorded: [List<Sum>], digests: [Sum?], f
   }
 }
 
+// Whether each group that fails has one of these files in it. With no files, none may fail.
+pub spec fn explain_all(
+  files: [Size],
+  design: Design,
+  recorded: [List<Sum>],
+  digests: [Sum?],
+) -> Bool {
+  every round in 0..min(design.shape.exact_rounds(), recorded.size) {
+    every group in 0..recorded[round].size {
+      is_match(design, recorded, digests, round, group)
+        or any file in files { design.group_of(file, round) == group }
+    }
+  }
+}
+
+// Whether each of the page's groups matches, and every file's groups are among them.
+pub spec fn all_match(design: Design, recorded: [List<Sum>], digests: [Sum?]) -> Bool {
+  recorded.size >= design.shape.exact_rounds() and every round in 0..design.shape.exact_rounds() {
+    (every group in 0..recorded[round].size { is_match(design, recorded, digests, round, group) })
+      and every file in 0..digests.size { 0 <= design.group_of(file, round) < recorded[round].size }
+  }
+}
+
 // If no more files changed than the tolerance allows, an unchanged file is never blamed.
 pub proof fn no_unchanged_file_is_blamed(
   design: Design,
@@ -58,7 +81,47 @@ pub proof fn no_unchanged_file_is_blamed(
   }
 }
 
-// If just one file's digest changed, that file is always listed. Several changes could cancel.
+// An archive that hasn't changed is intact.
+pub proof fn no_change_is_intact(
+  design: Design,
+  recorded: [List<Sum>],
+  before: [Sum],
+  after: [Sum?],
+) {
+  require sums.are_all_right(recorded, design, before)
+  require is_within_tolerance(design, before, after, [])
+  claim if diagnose(design, recorded, after) returns found { found.verdict is :intact }
+
+  changes_explain_all(design, recorded, before, after, [], [])
+}
+
+// Within the tolerance, the verdict is conclusive and lists just the changed files, unless a group
+// with one of them in it matches by chance.
+pub proof fn few_changes_are_conclusive(
+  design: Design,
+  recorded: [List<Sum>],
+  before: [Sum],
+  after: [Sum?],
+  changed: [Int],
+) {
+  require sums.are_all_right(recorded, design, before)
+  require is_within_tolerance(design, before, after, changed), changed.size > 0
+  require every file in changed { not is_cleared(design, recorded, after, file) }
+  claim if diagnose(design, recorded, after) returns found {
+    found.verdict is :conclusive
+      and every file in 0..before.size { found.suspects.has(file) == changed.has(file) }
+  }
+
+  if diagnose(design, recorded, after) returns found {
+    no_unchanged_file_is_blamed(design, recorded, before, after, changed)
+    prove every file in changed { found.suspects.has(file) }
+    prove found.suspects.has(changed[0])
+    no_longer_than(found.suspects, changed)
+    changes_explain_all(design, recorded, before, after, changed, found.suspects)
+  }
+}
+
+// If just one file's digest changed, there's no such chance. Several changes could cancel.
 pub proof fn a_lone_change_is_found(
   design: Design,
   recorded: [List<Sum>],
@@ -68,13 +131,18 @@ pub proof fn a_lone_change_is_found(
 ) {
   require sums.are_all_right(recorded, design, before)
   require is_within_tolerance(design, before, after, [file]), after[file] != before[file]
-  claim if diagnose(design, recorded, after) returns found { found.suspects.has(file) }
+  claim if diagnose(design, recorded, after) returns found {
+    found.verdict is :conclusive and found.suspects == [file]
+  }
 
   prove every round in 0..recorded.size {
     not is_match(design, recorded, after, round, design.group_of(file, round))
   } by {
     lone_change_fails(design, recorded, before, after, file, round)
   }
+
+  few_changes_are_conclusive(design, recorded, before, after, [file])
+  if diagnose(design, recorded, after) returns found { no_longer_than(found.suspects, [file]) }
 }
 
 // Whether `changed` has every file that differs, and no more files than the tolerance.
@@ -91,6 +159,13 @@ pub spec fn is_within_tolerance(
     and every file in 0..before.size { changed.has(file) or after[file] == before[file] }
 }
 
+// In order, with no file twice.
+pub spec fn are_rising(files: [Size]) -> Bool {
+  every j in 0..files.size {
+    every i in 0..j { files[i] < files[j] }
+  }
+}
+
 // A digest is none if the file couldn't be read. None of that file's groups can match.
 pub fn diagnose(design: Design, recorded: [List<Sum>], digests: [Sum?]) -> Diagnosis {
   require digests.size == design.shape.files
@@ -102,8 +177,15 @@ pub fn diagnose(design: Design, recorded: [List<Sum>], digests: [Sum?]) -> Diagn
     result.suspects.has(file) or is_cleared(design, recorded, digests, file)
   }
 
-  claim (result.verdict is :too_many_suspects) == (result.suspects.size > design.shape.tolerance)
+  claim are_rising(result.suspects)
+
+  // These settle the verdict. What they leave over is contradictory.
+  claim (result.verdict is :intact) == all_match(design, recorded, digests)
   claim if result.verdict is :intact { result.suspects.is_empty() }
+  claim (result.verdict is :too_many_suspects) == (result.suspects.size > design.shape.tolerance)
+  claim (result.verdict is :conclusive)
+    == (0 < result.suspects.size <= design.shape.tolerance
+      and explain_all(result.suspects, design, recorded, digests))
 
   // No chance match of sums can hide a file that couldn't be read.
   claim every file in 0..digests.size { digests[file] is not none or result.suspects.has(file) }
@@ -169,6 +251,7 @@ fn matches_in_round(
 
 fn uncleared_files(design: Design, matches: [List<Bool>]) -> List<Size> {
   claim are_uncleared(result, design, matches, design.shape.exact_rounds())
+  claim are_rising(result)
 
   var files = List.filled_by(design.shape.files, file => Size(file))
   for round in 0..design.shape.rounds() {
@@ -181,12 +264,34 @@ fn uncleared_files(design: Design, matches: [List<Bool>]) -> List<Size> {
 
 // Whether every failing group has a suspect in it.
 fn explains_failures(design: Design, matches: [List<Bool>], suspects: [Size]) -> Bool {
+  claim result == every round in 0..min(design.shape.exact_rounds(), matches.size) {
+    explain_round(suspects, design, matches[round], round)
+  }
+
   for round in 0..design.shape.rounds() {
-    groups = design.groups_in(round)
-    var is_explained = copy matches[round]
-    for file in suspects { is_explained[groups[file]] = true }
-    if is_explained.has(false) { return false }
+    invariant every done in 0..min(round, matches.size) {
+      explain_round(suspects, design, matches[done], done)
+    }
+
+    if not explains_round(design, matches[round], suspects, round) { return false }
   }
 
   true
+}
+
+fn explains_round(design: Design, matches: [Bool], suspects: [Size], round: Size) -> Bool {
+  claim result == explain_round(suspects, design, matches, round)
+
+  groups = design.groups_in(round)
+  var is_explained = copy matches
+  for at, file in suspects {
+    invariant is_explained.size == matches.size and every group in 0..matches.size {
+      is_explained[group]
+        == (matches[group] or any done in suspects[..at] { design.group_of(done, round) == group })
+    }
+
+    is_explained[groups[file]] = true
+  }
+
+  not is_explained.has(false)
 }

@@ -68,3 +68,21 @@ test "two changes that cancel in one group don't pass for an intact archive" {
   trial.digests.swap(1, 2)
   expect trial.run() == Diagnosis { verdict: :contradictory, suspects: [] }
 }
+
+test "nor do they make the list of other changes conclusive" {
+  var trial = Trial(64, 3)
+  trial.digests.swap(1, 2)
+  trial.change(63)
+  expect trial.run() == Diagnosis { verdict: :contradictory, suspects: [63] }
+}
+
+test "a wrong sum in any one group is contradictory" {
+  var trial = Trial(100, 2)
+  for round in 0..trial.recorded.size {
+    for group in 0..trial.recorded[round].size {
+      trial.recorded[round][group] += 1
+      expect trial.run() == Diagnosis { verdict: :contradictory, suspects: [] }
+      trial.recorded[round][group] -= 1
+    }
+  }
+}

@@ -14,6 +14,7 @@ spec fn are_matches(
 ) -> Bool {
   0 <= round < recorded.size
     and matches.size == recorded[round].size
+    and (every file in 0..digests.size { 0 <= design.group_of(file, round) < matches.size })
     and every group in 0..matches.size {
       matches[group] == is_match(design, recorded, digests, round, group)
     }
@@ -33,6 +34,19 @@ spec fn are_uncleared(files: [Size], design: Design, matches: [List<Bool>], roun
     and every file in 0..design.shape.files {
       files.has(file) or not fails_throughout(design, matches, file, rounds)
     }
+}
+
+spec fn explain_round(files: [Size], design: Design, matches: [Bool], round: Int) -> Bool {
+  every group in 0..matches.size {
+    matches[group] or any file in files { design.group_of(file, round) == group }
+  }
+}
+
+proof fn no_longer_than(files: [Size], others: [Int]) {
+  require are_rising(files), every file in files { others.has(file) }
+  claim files.size <= others.size
+
+  pigeonhole(files, file => Int(file), others)
 }
 
 proof fn unchanged_group_matches(
@@ -92,5 +106,29 @@ proof fn lone_change_fails(
 
   if after[file] is not none {
     sums.one_change_shows(design, before, after.map(digest => digest else 0), file, round)
+  }
+}
+
+proof fn changes_explain_all(
+  design: Design,
+  recorded: [List<Sum>],
+  before: [Sum],
+  after: [Sum?],
+  changed: [Int],
+  suspects: [Size],
+) {
+  require sums.are_all_right(recorded, design, before)
+  require is_within_tolerance(design, before, after, changed)
+  require every file in changed { suspects.has(file) }
+  claim explain_all(suspects, design, recorded, after)
+
+  prove every round in 0..recorded.size {
+    every group in 0..recorded[round].size {
+      if every file in suspects { design.group_of(file, round) != group } {
+        is_match(design, recorded, after, round, group)
+      }
+    }
+  } by {
+    unchanged_group_matches(design, recorded, before, after, round, group)
   }
 }
