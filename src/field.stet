@@ -100,9 +100,14 @@ spec fn is_power_of(number: Int, base: Order) -> Bool {
 
 fn smallest_factor(number: Order) -> Order {
   claim number % result == 0
+  claim every smaller in 2..result { number % smaller != 0 }
 
   for factor in 2..number.isqrt() + 1 {
     if number % factor == 0 { return factor }
+  }
+
+  prove every factor in 2..number { number % factor != 0 } by {
+    factors_pair_up(number, factor, number.isqrt())
   }
 
   number

@@ -38,7 +38,17 @@ pub spec fn Shape.exact_rounds(self) -> Int { @tolerance * @degree + 1 }
 
 // How many groups a round has.
 pub fn Shape.width(self, round: Size) -> Size {
+  claim result == @exact_width(round)
+
   if round < @points() { @order } else { @leading_coefficient(@files - 1) + 1 }
+}
+
+pub spec fn Shape.exact_width(self, round: Int) -> Int {
+  if round < @tolerance * @degree {
+    @order
+  } else {
+    without_digits(@files - 1, @order, @degree) + 1
+  }
 }
 
 pub fn Shape.groups(self) -> Int {
@@ -47,7 +57,7 @@ pub fn Shape.groups(self) -> Int {
   @points() * @order + @width(@points())
 }
 
-spec fn Shape.exact_groups(self) -> Int {
+pub spec fn Shape.exact_groups(self) -> Int {
   @tolerance * @degree * @order + without_digits(@files - 1, @order, @degree) + 1
 }
 
@@ -72,16 +82,29 @@ pub spec fn without_digits(number: Int, base: Order, count: Int) -> Int {
   if count <= 0 { number } else { without_digits(number / base, base, count - 1) }
 }
 
-// Returns the sound shape with the fewest groups. A tie goes to the smaller field, and then to the
-// lower degree. Printed pages depend on that choice.
+// Whether this is the sound shape with the fewest groups. A tie goes to the smaller field, and then
+// to the lower degree. Printed pages depend on that choice.
+pub spec fn Shape.is_smallest(self) -> Bool {
+  opaque
+  @is_sound() and every order: Order {
+    every degree: Size { is_preferred(self, order, degree) }
+  }
+}
+
+// So a page's reader finds the shape that its writer did.
+pub proof fn smallest_is_unique(a: Shape, b: Shape) {
+  require a.files == b.files, a.tolerance == b.tolerance, a.is_smallest(), b.is_smallest()
+  claim a == b
+
+  prove is_preferred(a, b.order, b.degree) and is_preferred(b, a.order, a.degree)
+}
+
 pub fn smallest(files: FileCount, tolerance: Tolerance) -> Shape {
   claim result.files == files and result.tolerance == tolerance and result.is_sound()
-  claim every order: Order {
-    every degree: Size { is_no_larger(result, order, degree) }
-  }
+  claim result.is_smallest()
 
   // The page is never longer than a checksum for each file would be.
-  claim result.groups() <= files
+  claim result.exact_groups() <= files
 
   var best = Shape { files, tolerance, order: 2, degree: 0 }
   var order: Order = 2
@@ -89,15 +112,18 @@ pub fn smallest(files: FileCount, tolerance: Tolerance) -> Shape {
   // Above degree 0, a shape has more than `tolerance * order` groups.
   while order <= best.groups() / tolerance {
     invariant best.files == files and best.tolerance == tolerance and best.is_sound()
-    invariant best.groups() <= files
+    invariant best.groups() <= files and beats_plain(best)
+    invariant best.order < order or best.degree == 0
 
     // No smaller field has a better shape.
     invariant every smaller in 2..order {
-      every degree: Size { is_no_larger(best, smaller, degree) }
+      every degree: Size { is_preferred(best, smaller, degree) }
     }
 
     for degree in 1..order / tolerance + 1 {
-      invariant every lower in 0..degree { is_no_larger(best, order, lower) }
+      invariant beats_plain(best)
+        and (best.order < order or (best.order == order and best.degree < degree))
+      invariant every lower in 0..degree { is_preferred(best, order, lower) }
 
       candidate = Shape { files, tolerance, order, degree }
       if candidate.is_sound() and candidate.groups() < best.groups() { best = candidate }
@@ -108,7 +134,7 @@ pub fn smallest(files: FileCount, tolerance: Tolerance) -> Shape {
 
   prove every larger: Order {
     every degree: Size {
-      if larger >= order { is_no_larger(best, larger, degree) }
+      if larger >= order { is_preferred(best, larger, degree) }
     }
   } by {
     large_fields_lose(best, larger, degree)
@@ -117,13 +143,21 @@ pub fn smallest(files: FileCount, tolerance: Tolerance) -> Shape {
   best
 }
 
-spec fn is_no_larger(best: Shape, order: Order, degree: Size) -> Bool {
+spec fn is_preferred(best: Shape, order: Order, degree: Size) -> Bool {
   other = Shape { ..best, order, degree }
-  not other.is_sound() or best.exact_groups() <= other.exact_groups()
+  not other.is_sound()
+    or best.exact_groups() < other.exact_groups()
+    or (best.exact_groups() == other.exact_groups()
+      and (best.order < order or (best.order == order and best.degree <= degree)))
+}
+
+// Whether it has fewer groups than files, or else is the first shape with a group for each file.
+spec fn beats_plain(best: Shape) -> Bool {
+  best.exact_groups() < best.files or (best.order == 2 and best.degree == 0)
 }
 
 proof fn large_fields_lose(best: Shape, order: Order, degree: Size) {
-  claim if best.exact_groups() <= best.files and order > best.exact_groups() / best.tolerance {
-    is_no_larger(best, order, degree)
+  claim if beats_plain(best) and order > best.exact_groups() / best.tolerance {
+    is_preferred(best, order, degree)
   }
 }

@@ -18,6 +18,9 @@ test "a design can use every point of the field, and the one at infinity" {
   expect order_degree_groups(64, 2) == (4, 2, 20)
 }
 
+// The field of three gives six groups too.
+test "a tie goes to the smaller field" { expect order_degree_groups(7, 1) == (2, 2, 6) }
+
 test "each file gets its own group when nothing is smaller" {
   expect order_degree_groups(1, 1) == (2, 0, 1)
   expect order_degree_groups(10, 3) == (2, 0, 10)

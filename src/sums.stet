@@ -1,5 +1,6 @@
 // Combines the files' digests into one sum for each group.
 import ./design { Design }
+import ./shape { Shape }
 
 // Forty bits keep a page small, and let a changed group match about one time in a trillion.
 pub const sum_bits = 40
@@ -29,10 +30,16 @@ pub spec fn are_all_right(rounds: [List<Sum>], design: Design, digests: [Sum]) -
     and every round in 0..rounds.size { are_right(rounds[round], design, digests, round) }
 }
 
+// Whether there's a sum for each of a shape's groups, and no more.
+pub spec fn fit(rounds: [List<Sum>], dimensions: Shape) -> Bool {
+  rounds.size == dimensions.exact_rounds()
+    and every round in 0..rounds.size { rounds[round].size == dimensions.exact_width(round) }
+}
+
 // Returns the groups' sums, as a list for each round.
 pub fn of_design(design: Design, digests: [Sum]) -> List<List<Sum>> {
   require digests.size == design.shape.files
-  claim are_all_right(result, design, digests)
+  claim are_all_right(result, design, digests) and fit(result, design.shape)
 
   var rounds = List<List<Sum>>()
   for round in 0..design.shape.rounds() {

@@ -281,3 +281,11 @@ pub proof fn Field.products_cancel(self, a: Int, b: Int, c: Int) {
   @sums_cancel(@times(a, b), @times(a, gap), 0)
   @laws(b, 0, 0)
 }
+
+// A factor above the square root has a partner below it.
+proof fn factors_pair_up(number: Int, factor: Int, root: Int) {
+  require 2 <= factor < number, root >= 0, number < (root + 1) * (root + 1)
+  claim if number % factor == 0 and factor > root {
+    2 <= number / factor <= root and number % (number / factor) == 0
+  }
+}
