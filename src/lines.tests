@@ -38,6 +38,27 @@ test "so does swapping two neighbors" {
   }
 }
 
+test "so does a character that's dropped or typed twice, unless it's a spare space" {
+  printed = print(sample)
+  for at in 80..159 {
+    if printed[at] == ' ' { continue }
+    expect read(printed[..at] + printed[at + 1..]) fails :failed_checks([2])
+    expect read(printed[..at + 1] + printed[at..]) fails :failed_checks([2])
+  }
+}
+
+test "a check needs all eight of its digits, and no more" {
+  printed = print(["files 3"])
+  check = printed[71..79]
+  expect check.starts_with("0")
+  expect read(printed.replace(check, each(check[1..], "0{check}"))) fails :failed_checks([1])
+}
+
+test "lines read back past number 9999, which fills the padding" {
+  texts = List.filled(10_001, "0123456789 ".repeat(5) + "0123456789")
+  expect read_texts(print(texts)) == texts
+}
+
 test "every bad line is reported, by its place in the input" {
   typed = "\n" + print(sample).replace("files", "flies").replace("end", "and")
   expect read(typed) fails :failed_checks([2, 4])
