@@ -7,11 +7,14 @@
 //   end seal 0123456789abcdef                   a hash of the lines above
 //
 // The seal catches a line from another page, which would pass its own check.
+part page_format, proofs/page
+
 import codec
 import sha256
 import time
 import ./archive { Name }
 import ./lines
+import ./proofs/words { is_tidy, is_word }
 import ./roster
 import ./shape { FileCount, Shape, Tolerance }
 import ./sums { Sum, sum_bits }
@@ -37,63 +40,243 @@ pub fn Page.is_for(self, names: [Name]) -> Bool {
   names.size == @shape.files and roster.fingerprint(names) == @names
 }
 
+// Whether it has the smallest design, and a sum for each group.
+pub spec fn Page.is_sound(self) -> Bool { @shape.is_smallest() and sums.fit(@sums, @shape) }
+
+// A page reads back as it was printed. This is here to be proved, and the command doesn't call it.
+pub fn reads_back(page: Page) -> Bool {
+  claim if page.is_sound() { succeeds and result }
+
+  read(page.print()) == page
+}
+
 pub fn Page.print(self) -> Text {
+  claim spells(result, self)
+
   body = @body()
+  proof body_is_tidy(self)
+  proof seal_is_tidy(body_of(self))
   lines.print(body + [seal_line(body)])
 }
 
 pub fn read(input: [u8]) -> Page fails lines.Damage | Flaw {
-  claim if succeeds { lines.all_pass(input) }
+  claim if succeeds {
+    lines.all_pass(input) and result.is_sound() and spells(input, result)
+  }
 
-  var body = lines.read(input).map(text => text.utf8_lossy())
+  claim every page: Page {
+    if page.is_sound() and spells(input, page) { succeeds and result == page }
+  }
+
+  from_texts(lines.read(input))
+}
+
+fn from_texts(texts: [List<u8>]) -> Page fails Flaw {
+  claim if succeeds { result.is_sound() and texts == texts_of(result) }
+  claim every page: Page {
+    if page.is_sound() and texts == texts_of(page) { succeeds and result == page }
+  }
+
+  prove every page: Page {
+    if texts == texts_of(page) {
+      every text in texts { is_utf8(text) }
+    }
+  } by {
+    texts_are_utf8(page)
+  }
+
+  var body = List<Text>()
+  for index, text in texts {
+    invariant body == texts[..index]
+
+    body.push(text.utf8() else fail Flaw.unknown_format)
+  }
+
   if body.is_empty() or not body[0].starts_with(title) { fail Flaw.unknown_format }
   last = body.remove(body.size - 1)
+  prove every page: Page {
+    if texts == texts_of(page) { body == body_of(page) and last == seal_of(body_of(page)) }
+  }
+
   if not last.starts_with(ending) { fail Flaw.unfinished }
   if last != seal_line(body) { fail Flaw.wrong_seal }
 
   // Printing it again tests the words and numbers that `parse` passes over.
-  page = parse(body) else fail Flaw.unknown_format
-  if page.body() != body { fail Flaw.unknown_format }
-  page
+  parsed = parse(body) else fail Flaw.unknown_format
+  if parsed.body() != body { fail Flaw.unknown_format }
+  parsed
 }
 
 fn Page.body(self) -> List<Text> {
-  var body: List<Text> = [
-    "{title}{@recorded_on}",
-    "files {@shape.files} names {@names.hex(16)}",
-    "tolerance {@shape.tolerance} field {@shape.order} degree {@shape.degree}"
-      + " groups {@shape.groups()}",
-  ]
+  claim result == body_of(self)
 
-  words = @sums.flat_map(round => round.map(sum => sum.hex(sum_bits / 4)))
-  for row in words.chunks(sums_per_line) { body.push(row.join(" ")) }
-  body
+  @header() + print_sums(@sums.flatten())
 }
 
-fn seal_line(body: [Text]) -> Text { ending + codec.hex(sha256.sha256(body.join("\n"))[..8]) }
+fn Page.header(self) -> List<Text> {
+  claim result == header_of(self)
+
+  names = @names.hex(16)
+  prove names == in_hex(Int(@names), 8)
+  ["{title}{@recorded_on}", "files {@shape.files} names {names}", print_design(@shape)]
+}
+
+fn print_design(design: Shape) -> Text {
+  claim result == design_of(design)
+
+  "tolerance {design.tolerance} field {design.order} degree {design.degree}"
+    + " groups {design.groups()}"
+}
+
+fn print_sums(all_sums: [Sum]) -> List<Text> {
+  claim result == rows_of(all_sums)
+
+  all_sums.chunks(sums_per_line).map(print_row)
+}
+
+fn print_row(row: [Sum]) -> Text {
+  claim result == row_of(row)
+
+  row.map(print_sum).join(" ")
+}
+
+fn print_sum(sum: Sum) -> Text {
+  claim result == in_hex(sum, 5)
+
+  sum.hex(sum_bits / 4)
+}
+
+fn seal_line(body: [Text]) -> Text {
+  claim result == seal_of(body.map(text => text.bytes))
+
+  ending + codec.hex(sha256.sha256(body.join("\n"))[..8])
+}
 
 fn parse(body: [Text]) -> Page? {
-  [title_line, files_line, design_line, ..] = body else return none
-  [_, files_word, _, names_word] = files_line.words().list() else return none
-  recorded_on = try time.Date.parse(title_line.trim_prefix(title))
-  files = try FileCount.of(try files_word.to_int())
-  names = try (try codec.from_hex(names_word)).be64(0)
-  tolerance = try Tolerance.of(try (try design_line.words().get(1)).to_int())
-
-  var all_sums = List<Sum>()
-  for row in body[header_lines..] {
-    for word in row.words() { all_sums.push(try Sum.of(try word.parse_digits(16))) }
+  claim if result is some(page) { page.is_sound() }
+  claim every page: Page {
+    if page.is_sound() and body == body_of(page) { result == page }
   }
+
+  spec bytes = body.map(text => text.bytes)
+  prove every page: Page {
+    if page.is_sound() and body == body_of(page) {
+      has_header(bytes, page)
+        and body[3..] == rows_of(in_order(page.sums))
+        and in_order(page.sums).size >= min(page.shape.files, page.shape.tolerance)
+    }
+  } by {
+    body_is_readable(page)
+  }
+
+  Header { recorded_on, files, names, tolerance } = try parse_header(body)
+  all_sums = try parse_sums(body[header_lines..])
 
   // No design is this small, and absurd numbers shouldn't get to start a long search.
   if all_sums.size < min(files, tolerance) { return none }
   smallest = shape.smallest(files, tolerance)
+  prove every page: Page {
+    if page.is_sound() and body == body_of(page) {
+      page.shape == smallest and all_sums == in_order(page.sums) and sums.fit(page.sums, smallest)
+    }
+  } by {
+    shape.smallest_is_unique(page.shape, smallest)
+  }
+
   Page { recorded_on, names, shape: smallest, sums: try split_rounds(smallest, all_sums) }
 }
 
+data Header { recorded_on: time.Date, files: FileCount, names: u64, tolerance: Tolerance }
+
+fn parse_header(body: [Text]) -> Header? {
+  claim every page: Page {
+    if has_header(body.map(text => text.bytes), page) {
+      result == Header {
+        recorded_on: page.recorded_on,
+        files: page.shape.files,
+        names: page.names,
+        tolerance: page.shape.tolerance,
+      }
+    }
+  }
+
+  [title_line, files_line, design_line, ..] = body else return none
+  [_, files_word, _, names_word] = files_line.words().list() else return none
+  Header {
+    recorded_on: try time.Date.parse(title_line.trim_prefix(title)),
+    files: try FileCount.of(try files_word.to_int()),
+    names: try (try codec.from_hex(names_word)).be64(0),
+    tolerance: try Tolerance.of(try (try design_line.words().get(1)).to_int()),
+  }
+}
+
+fn parse_sums(rows: [Text]) -> List<Sum>? {
+  claim every page: Page {
+    if rows == rows_of(in_order(page.sums)) { result == in_order(page.sums) }
+  }
+
+  var all_sums = List<Sum>()
+  for index, row in rows {
+    invariant every page: Page {
+      if rows == rows_of(in_order(page.sums)) {
+        all_sums == in_order(page.sums)[..min(6 * index, in_order(page.sums).size)]
+      }
+    }
+
+    prove every page: Page {
+      if rows == rows_of(in_order(page.sums)) {
+        sums_in_row(in_order(page.sums), index).size > 0
+          and row == row_of(sums_in_row(in_order(page.sums), index))
+      }
+    }
+
+    all_sums.append(try parse_row(row))
+  }
+
+  all_sums
+}
+
+fn parse_row(row: Str) -> List<Sum>? {
+  claim every printed: List<Sum> {
+    if printed.size > 0 and row == row_of(printed) { result == printed }
+  }
+
+  typed = row.words().list()
+  prove every printed: List<Sum> {
+    if printed.size > 0 and row == row_of(printed) {
+      are_spelled(typed.map(word => word.bytes), printed)
+    }
+  } by {
+    row_is_readable(printed)
+  }
+
+  var found = List<Sum>()
+  for index, word in typed {
+    invariant found.size == index
+      and every done in 0..index { typed[done].bytes.parse_digits(16) == found[done] }
+
+    found.push(try Sum.of(try word.parse_digits(16)))
+  }
+
+  found
+}
+
 fn split_rounds(dimensions: Shape, all_sums: [Sum]) -> List<List<Sum>>? {
+  claim if result is some(rounds) { sums.fit(rounds, dimensions) }
+  claim every printed: List<List<Sum>> {
+    if sums.fit(printed, dimensions) and all_sums == in_order(printed) { result == printed }
+  }
+
   var rounds = List<List<Sum>>(), rest = all_sums
   for round in 0..dimensions.rounds() {
+    invariant rounds.size == round
+      and every done in 0..round { rounds[done].size == dimensions.exact_width(done) }
+    invariant every printed: List<List<Sum>> {
+      if sums.fit(printed, dimensions) and all_sums == in_order(printed) {
+        rounds == printed[..round] and rest == in_order(printed[round..])
+      }
+    }
+
     width = dimensions.width(round)
     if rest.size < width { return none }
     rounds.push(rest[..width])
