@@ -9,8 +9,7 @@ import ./lines
 import ./page { Page }
 import ./report
 import ./roster
-import ./shape { FileCount, Tolerance }
-import ./sums
+import ./shape { Tolerance }
 
 // Condenses an archive into a page of checksums, from which a few changed files can be named.
 type Command =
@@ -86,14 +85,14 @@ fn record(path: Path, tolerance: Tolerance) -> Outcome {
 
   folder = io.Folder.open_to_read(path)
   names = archive.list_names(folder)
-  files = FileCount.of(names.size) else {
+  if names.is_empty() {
     warn("the archive has no files")
     return :couldnt_run
   }
 
   readings = archive.read_all(folder, names)
   digests = readings.filter_map(reading => reading.digest_or_none())
-  if digests.size != files {
+  if digests.size != names.size {
     for file, reading in readings {
       if reading is :unread(reason) { warn("can't read {roster.escape(names[file])}: {reason}") }
     }
@@ -101,14 +100,7 @@ fn record(path: Path, tolerance: Tolerance) -> Outcome {
     return :couldnt_run
   }
 
-  smallest = shape.smallest(files, tolerance)
-  printed = Page {
-    recorded_on: time.date(Clock.now()),
-    names: roster.fingerprint(names),
-    shape: smallest,
-    sums: sums.of_design(Design.new(smallest), digests),
-  }.print()
-
+  printed = Page.new(time.date(Clock.now()), tolerance, names, digests).print()
   io.write_stdout(printed)
   sheets = printed.count("\n").ceil_div(page.lines_per_sheet)
   if sheets > 1 {

@@ -13,6 +13,7 @@ import codec
 import sha256
 import time
 import ./archive { Name }
+import ./design { Design }
 import ./lines
 import ./proofs/words { is_tidy, is_word }
 import ./roster
@@ -35,9 +36,42 @@ pub table Flaw   | message: Str {
   wrong_seal     | "the lines don't all come from the same page"
 }
 
+// Makes the page for an archive, given each file's name and digest.
+pub fn Page.new(
+  recorded_on: time.Date,
+  tolerance: Tolerance,
+  names: [Name],
+  digests: [Sum],
+) -> Page {
+  require names.size > 0, digests.size == names.size
+  claim result.recorded_on == recorded_on and result.shape.tolerance == tolerance
+  claim result.is_sound() and result.has_names(names) and result.has_sums_of(digests)
+
+  smallest = shape.smallest(names.size, tolerance)
+  Page {
+    recorded_on,
+    names: roster.fingerprint(names),
+    shape: smallest,
+    sums: sums.of_design(Design.new(smallest), digests),
+  }
+}
+
 // Whether these are the names that were recorded. Any others would number the files differently.
 pub fn Page.is_for(self, names: [Name]) -> Bool {
+  claim result == @has_names(names)
+
   names.size == @shape.files and roster.fingerprint(names) == @names
+}
+
+pub spec fn Page.has_names(self, names: [Name]) -> Bool {
+  names.size == @shape.files and roster.fingerprint(names) == @names
+}
+
+// Whether each sum is the total of these digests, over its group in the page's design.
+pub spec fn Page.has_sums_of(self, digests: [Sum]) -> Bool {
+  digests.size == @shape.files
+    and Design.new(@shape) returns _
+    and sums.are_all_right(@sums, Design.new(@shape), digests)
 }
 
 // Whether it has the smallest design, and a sum for each group.
@@ -121,11 +155,11 @@ fn Page.header(self) -> List<Text> {
   ["{title}{@recorded_on}", "files {@shape.files} names {names}", print_design(@shape)]
 }
 
-fn print_design(design: Shape) -> Text {
-  claim result == design_of(design)
+fn print_design(chosen: Shape) -> Text {
+  claim result == design_of(chosen)
 
-  "tolerance {design.tolerance} field {design.order} degree {design.degree}"
-    + " groups {design.groups()}"
+  "tolerance {chosen.tolerance} field {chosen.order} degree {chosen.degree}"
+    + " groups {chosen.groups()}"
 }
 
 fn print_sums(all_sums: [Sum]) -> List<Text> {

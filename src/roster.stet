@@ -5,14 +5,24 @@ import ./archive { Name }
 
 // The page keeps this in place of the names.
 pub fn fingerprint(names: [Name]) -> u64 {
+  spec message = names.flat_map(with_size)
+  claim if message.size < 1 << 60 { result == big_endian(sha256.sha256_of(message)[..8]) }
+
   var hash = sha256.Sha256.new()
-  for name in names {
+  for file, name in names {
+    spec earlier = names[..file].flat_map(with_size)
+
+    invariant if earlier.size < 1 << 60 { hash.has_input(earlier) }
+
     hash.add(u64(name.size).be_bytes())
+    prove if earlier.size + 8 < 1 << 60 { hash.has_input(earlier + big_endian_bytes(name.size, 8)) }
     hash.add(name)
   }
 
   hash.digest().load_be64(0)
 }
+
+spec fn with_size(name: Name) -> [u8] { big_endian_bytes(name.size, 8) + name }
 
 // Returns a line for each file, with its number and its name.
 pub fn print(names: [Name]) -> Text {
@@ -37,6 +47,8 @@ pub fn entry(file: Size, name: Name) -> Text { "{file + 1} {escape(name)}" }
 
 // Returns the names that are present but aren't listed.
 pub fn additions(listed: [Name], present: [Name]) -> List<Name> {
+  claim result == present.filter(name => not listed.has(name))
+
   known = Set.of(listed)
   present.filter(name => not known.has(name))
 }
