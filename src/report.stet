@@ -1,9 +1,27 @@
 // The wording of what a check finds.
 import ./archive { Name, Reading }
-import ./diagnosis { Diagnosis }
+import ./diagnosis { Diagnosis, Verdict }
 import ./lines
 import ./page { Flaw, Page }
 import ./roster
+
+// How a report begins.
+pub spec fn opening(verdict: Verdict, added: Int) -> [u8] {
+  match verdict {
+    :intact => if added == 0 { "INTACT: " } else { "CHANGED: " }
+    :conclusive => "CHANGED: "
+    :too_many_suspects | :contradictory => "INCONCLUSIVE: "
+  }
+}
+
+// What a suspect is called. It's only "changed" in a conclusive list.
+spec fn label(verdict: Verdict, reading: Reading) -> [u8] {
+  if reading is :unread(reason) {
+    if reason is :missing { "missing" } else { "unreadable" }
+  } else {
+    if verdict is :conclusive { "changed" } else { "suspect" }
+  }
+}
 
 // Returns the verdict on a line, and then a line for each suspect and each added file.
 pub fn findings(
@@ -13,22 +31,96 @@ pub fn findings(
   readings: [Reading],
   added: [Name],
 ) -> Text {
-  var report = "{headline(recorded, found, added.size)}\n"
-  for file in found.suspects {
-    entry = roster.entry(file, names[file])
-    report.add(match readings[file] {
-      :unread(:missing) => "missing {entry}\n"
-      :unread(reason) => "unreadable {entry} ({reason})\n"
-      :digest(_) if found.verdict is :conclusive => "changed {entry}\n"
-      :digest(_) => "suspect {entry}\n"
-    })
+  spec rows = result.bytes.parts('\n')
+  claim result.bytes.starts_with(opening(found.verdict, added.size))
+  claim rows.size == 1 + found.suspects.size + added.size + 1 and result.ends_with("\n")
+  claim every at, file in found.suspects {
+    file < min(names.size, readings.size)
+      and rows[1 + at].starts_with(
+        label(found.verdict, readings[file]) + " " + roster.entry(file, names[file])
+      )
   }
 
-  for name in added { report.add("added {roster.escape(name)}\n") }
+  claim every at, name in added {
+    rows[1 + found.suspects.size + at] == "added ".bytes + roster.escape(name)
+  }
+
+  var report = ""
+  add_line(edit report, headline(recorded, found, added.size))
+  for at, file in found.suspects {
+    spec so_far = report.bytes.parts('\n')
+
+    invariant report.bytes.starts_with(opening(found.verdict, added.size))
+      and report.ends_with("\n")
+    invariant so_far.size == at + 2
+    invariant every done in 0..at {
+      found.suspects[done] < min(names.size, readings.size)
+        and so_far[1 + done].starts_with(
+          label(found.verdict, readings[found.suspects[done]])
+            + " "
+            + roster.entry(found.suspects[done], names[found.suspects[done]])
+        )
+    }
+
+    add_line(
+      edit report,
+      suspect_line(found.verdict, roster.entry(file, names[file]), readings[file]),
+    )
+  }
+
+  spec with_suspects = report.bytes.parts('\n')
+  for at, name in added {
+    spec so_far = report.bytes.parts('\n')
+
+    invariant report.bytes.starts_with(opening(found.verdict, added.size))
+      and report.ends_with("\n")
+    invariant so_far.size == found.suspects.size + at + 2
+    invariant every done in 0..found.suspects.size { so_far[1 + done] == with_suspects[1 + done] }
+    invariant every done in 0..at {
+      so_far[1 + found.suspects.size + done] == "added ".bytes + roster.escape(added[done])
+    }
+
+    add_line(edit report, "added {roster.escape(name)}")
+  }
+
   report
 }
 
+fn add_line(edit report: Text, line: Str) {
+  proved require not line.has('\n'), report.is_empty() or report.ends_with("\n")
+  spec before = (old report).bytes.parts('\n')
+  claim report == old report + line + "\n"
+  claim report.bytes.parts('\n') == before[..before.size - 1] + [line.bytes, []]
+
+  proof {
+    parts_join(line, '\n', [])
+    if report.size > 0 {
+      parts_join(report.bytes[..report.size - 1], '\n', [])
+      parts_join(report.bytes[..report.size - 1], '\n', line.bytes + "\n")
+      prove report.bytes + line + "\n"
+        == report.bytes[..report.size - 1] + "\n" + (line.bytes + "\n")
+    }
+  }
+
+  report.add(line)
+  report.push('\n')
+}
+
+fn suspect_line(verdict: Verdict, entry: Str, reading: Reading) -> Text {
+  claim result.bytes.starts_with(label(verdict, reading) + " " + entry)
+  claim result.has('\n') == entry.has('\n')
+
+  match reading {
+    :unread(:missing) => "missing {entry}"
+    :unread(reason) => "unreadable {entry} ({reason})"
+    :digest(_) if verdict is :conclusive => "changed {entry}"
+    :digest(_) => "suspect {entry}"
+  }
+}
+
 fn headline(recorded: Page, found: Diagnosis, added: Size) -> Text {
+  claim result.bytes.starts_with(opening(found.verdict, added)) and not result.has('\n')
+
   files = recorded.shape.files.with_noun("file", "files")
   additions: Text = if added > 0 { ", and {added.with_commas()} added" } else { "" }
   match found.verdict {
@@ -43,11 +135,15 @@ fn headline(recorded: Page, found: Diagnosis, added: Size) -> Text {
 }
 
 pub fn different_names(recorded: Page, count: Size) -> Text {
+  claim result.starts_with("INCONCLUSIVE: ")
+
   "INCONCLUSIVE: files were added, removed or renamed"
     + " (the page has {recorded.shape.files.with_commas()}, and the archive {count.with_commas()})\n"
 }
 
 pub fn damaged_lines(damage: lines.Damage) -> Text {
+  claim damage is :failed_checks([]) or result.starts_with("BAD PAGE: ")
+
   match damage {
     :failed_checks(positions) =>
       positions.map(position => bad_page("line {position} of the input fails its check")).join("")
@@ -55,6 +151,10 @@ pub fn damaged_lines(damage: lines.Damage) -> Text {
   }
 }
 
-pub fn flawed_page(flaw: Flaw) -> Text { bad_page(flaw.message) }
+pub fn flawed_page(flaw: Flaw) -> Text {
+  claim result.starts_with("BAD PAGE: ")
+
+  bad_page(flaw.message)
+}
 
 fn bad_page(problem: Str) -> Text { "BAD PAGE: {problem}\n" }

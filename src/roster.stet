@@ -43,7 +43,11 @@ pub fn read(input: [u8]) -> List<Name>? {
 }
 
 // People count files from 1.
-pub fn entry(file: Size, name: Name) -> Text { "{file + 1} {escape(name)}" }
+pub fn entry(file: Size, name: Name) -> Text {
+  claim result == signed_decimal(file + 1) + " " + escape(name) and not result.has('\n')
+
+  "{file + 1} {escape(name)}"
+}
 
 // Returns the names that are present but aren't listed.
 pub fn additions(listed: [Name], present: [Name]) -> List<Name> {
@@ -56,6 +60,9 @@ pub fn additions(listed: [Name], present: [Name]) -> List<Name> {
 // Writes \xNN for each byte of a backslash, of invalid UTF-8, or of a character that could break
 // the line or control a terminal.
 pub fn escape(name: [u8]) -> Text {
+  // No name can add a line to a report or a list.
+  claim not result.has('\n')
+
   var text = "", at = 0
   while at < name.size {
     if name.decode_char(at) is some((char, size))
