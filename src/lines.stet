@@ -119,13 +119,14 @@ pub fn read(input: [u8]) -> List<List<u8>> fails Damage {
   }
 
   claim (fails :failed_checks(_)) == not all_pass(input)
+  claim never fails :failed_checks([])
 
   without_numbers(without_checks(input))
 }
 
 fn without_checks(input: [u8]) -> List<List<u8>> fails Damage {
   claim succeeds == all_pass(input)
-  claim if fails { fails :failed_checks(_) }
+  claim if fails { fails :failed_checks(_) and not fails :failed_checks([]) }
   claim if succeeds { are_checked(result, rows(input)) }
 
   var passed = List<List<u8>>(), failed = List<Size>()

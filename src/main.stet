@@ -39,6 +39,13 @@ table Outcome  | exit_code: u8 {
 
 fn main() -> u8 {
   claim never uses files except [files.read]
+  claim never uses Stdout except [run, cli.read, cli.report]
+
+  // `run` gets the command that was given, and settles the exit code.
+  claim before run(asked) { cli.read<Command>(_, _, _, _, _) returned asked }
+  claim every run(_) returned outcome { result == outcome.exit_code }
+  claim every run(_) failed _ { result == 2 }
+  claim run called or cli.read<Command>(_, _, _, _, _) failed _
 
   command = cli.read<Command>("onepage") catch e { return cli.report(e) }
   outcome = run(command) catch e {
@@ -53,6 +60,36 @@ fn run(command: Command) -> Outcome {
   // No file is blamed except from a page that passed its checks, and under that page's names.
   claim before report.findings(used, _, _, _, _) { page.read returned used }
   claim before report.findings(used, _, names, _, _) { Page.is_for(used, names) returned true }
+
+  // A check's first word and its exit code agree.
+  claim if succeeds and command is :check(_, _, _) {
+    io.printed() is some(out) and match result.exit_code {
+      0 => out.starts_with("INTACT: ")
+      1 => out.starts_with("CHANGED: ")
+      3 => out.starts_with("INCONCLUSIVE: ")
+      4 => out.starts_with("BAD PAGE: ")
+      else => false
+    }
+  }
+
+  // The findings are printed as they are, and the exit code follows their verdict.
+  claim every report.findings(_, found, _, _, added) returned findings {
+    fails
+      or io.printed() == findings.bytes
+        and result.exit_code == match found.verdict {
+          :intact => if added.is_empty() { 0 } else { 1 }
+          :conclusive => 1
+          :too_many_suspects | :contradictory => 3
+        }
+  }
+
+  claim if succeeds and command is :check(_, _, _) and result.exit_code <= 1 {
+    report.findings called
+  }
+
+  // A page that can't be read is reported as such, before the archive is looked at.
+  claim if succeeds { (result.exit_code == 4) == (page.read failed _) }
+  claim before archive.list_names(_) { page.read never failed _ }
 
   // There's one pass over the files' contents.
   claim archive.read_all.calls.size <= 1

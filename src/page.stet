@@ -102,6 +102,8 @@ pub fn read(input: [u8]) -> Page fails lines.Damage | Flaw {
     if page.is_sound() and spells(input, page) { succeeds and result == page }
   }
 
+  claim never fails lines.Damage.failed_checks([])
+
   from_texts(lines.read(input))
 }
 
