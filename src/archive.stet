@@ -17,6 +17,8 @@ pub type Name = List<u8>
 pub type Reading = digest(Sum) | unread(FsError)
 
 pub fn Reading.digest_or_none(self) -> Sum? {
+  claim every sum: Sum { (result == sum) == (self == :digest(sum)) }
+
   if self is :digest(sum) { sum } else { none }
 }
 

@@ -17,6 +17,12 @@ type Command =
   | check(archive: cli.File, page: cli.FileOrDash, CheckOptions)  // compare it with its page
   | list(archive: cli.File)                                       // print its numbered names
 
+spec fn Command.folder(self) -> Path {
+  match self {
+    :record(folder, _) | :check(folder, _, _) | :list(folder) => folder.path()
+  }
+}
+
 data RecordOptions {
   tolerance: Tolerance = 3,  // how many changed files the page can name
 }
@@ -60,6 +66,51 @@ fn run(command: Command) -> Outcome {
   // No file is blamed except from a page that passed its checks, and under that page's names.
   claim before report.findings(used, _, _, _, _) { page.read returned used }
   claim before report.findings(used, _, names, _, _) { Page.is_for(used, names) returned true }
+
+  // The diagnosis is made from that page's sums, and from what was read under those names.
+  claim before report.findings(used, found, names, readings, _) {
+    archive.read_all(_, names) returned readings
+      and any Design.new(chosen) returned design {
+        chosen == used.shape
+          and diagnosis.diagnose(
+            design,
+            used.sums,
+            readings.map(reading => reading.digest_or_none()),
+          ) returned found
+      }
+  }
+
+  // Every other name in the archive is reported as added.
+  claim before report.findings(_, _, names, _, added) {
+    any archive.list_names(_) returned present {
+      added == present.filter(name => not names.has(name))
+    }
+  }
+
+  // The findings are only withheld if the page is bad, or no names at hand are the page's.
+  claim if succeeds and command is :check(_, _, options) {
+    report.findings called
+      or page.read failed _
+      or (report.different_names called and (options.list is none or roster.read called))
+  }
+
+  claim before report.different_names(used, _) {
+    page.read returned used
+      and (any archive.list_names(_) returned present { not used.has_names(present) })
+      and every roster.read(_) returned listed {
+        not (listed is some(names) and used.has_names(names))
+      }
+  }
+
+  // It reads the folder and the page that it was given.
+  claim before io.Folder.open_to_read(path) { path == command.folder() }
+  claim before archive.list_names(folder) { io.Folder.open_to_read(_) returned folder }
+  claim before archive.read_all(folder, _) { io.Folder.open_to_read(_) returned folder }
+  claim before page.read(typed) {
+    command is :check(_, page_file, _) and any io.reader_or_stdin(path) returned input {
+      path == page_file.path() and io.Reader.read_all(input, _) returned typed
+    }
+  }
 
   // A check's first word and its exit code agree.
   claim if succeeds and command is :check(_, _, _) {
