@@ -42,19 +42,32 @@ pub fn list_names(folder: io.Folder) -> List<Name> {
 // Reads the files on all cores. Batches spread the cost of handing out work over many small files,
 // and are smaller where there are few files, so that no core is left with all the large ones.
 pub fn read_all(folder: io.Folder, names: [Name]) -> List<Reading> {
+  claim if succeeds { result.size == names.size }
+
   batch_size = (names.size / (cores.count() * batches_per_core)).clamp(1, max_batch_size)
   starts = List.filled_by(names.size.ceil_div(batch_size), batch => batch * batch_size)
-  batches = cores.map(starts, start => {
-    var buffer = List.filled(buffer_size, u8(0)), readings = List<Reading>()
-    for file in start..min(start + batch_size, names.size) {
-      readings.push(read_one(folder, file, names[file], edit buffer))
-    }
-
-    readings
-  })
-
+  batches = cores.map(
+    starts,
+    start => read_batch(folder, names, start, min(start + batch_size, names.size)),
+  )
   var readings = List<Reading>()
-  for batch in take batches { readings.append(batch) }
+  for index, batch in take batches {
+    invariant readings.size == min(index * batch_size, names.size)
+
+    readings.append(batch)
+  }
+
+  readings
+}
+
+fn read_batch(folder: io.Folder, names: [Name], start: Size, end: Size) -> List<Reading> {
+  claim if succeeds { result.size == max(end - start, 0) }
+
+  var buffer = List.filled(buffer_size, u8(0)), readings = List<Reading>()
+  for file in start..end {
+    readings.push(read_one(folder, file, names[file], edit buffer))
+  }
+
   readings
 }
 

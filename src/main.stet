@@ -2,7 +2,7 @@
 import cli
 import io
 import time
-import ./archive { Name }
+import ./archive { Name, Reading }
 import ./design { Design }
 import ./diagnosis
 import ./lines
@@ -10,6 +10,7 @@ import ./page { Page }
 import ./report
 import ./roster
 import ./shape { Tolerance }
+import ./sums
 
 // Condenses an archive into a page of checksums, from which a few changed files can be named.
 type Command =
@@ -141,6 +142,46 @@ fn run(command: Command) -> Outcome {
   // A page that can't be read is reported as such, before the archive is looked at.
   claim if succeeds { (result.exit_code == 4) == (page.read failed _) }
   claim before archive.list_names(_) { page.read never failed _ }
+
+  // `record` prints the page for the names that it listed and the digests that it read, with the
+  // smallest design for the tolerance. Or else it prints nothing.
+  claim if succeeds and command is :record(_, options) {
+    if result.exit_code == 0 {
+      io.printed() is some(out)
+        and any Page.new(_, _, names, digests) returned made {
+          page.spells(out, made)
+            and made.is_sound()
+            and made.shape.tolerance == options.tolerance
+            and made.has_names(names)
+            and any Design.new(chosen) returned design {
+              chosen == made.shape and sums.are_all_right(made.sums, design, digests)
+            }
+        }
+    } else {
+      result.exit_code == 2 and io.printed() == []
+    }
+  }
+
+  claim before Page.new(_, _, names, digests) {
+    archive.list_names(_) returned names
+      and archive.read_all(_, names) returned digests.map(Reading.digest)
+  }
+
+  // It only refuses for output inside the archive, an empty archive, or a file that it can't read.
+  claim if succeeds and command is :record(_, _) and result.exit_code != 0 {
+    io.is_within returned true
+      or archive.list_names returned []
+      or any archive.read_all(_, _) returned readings {
+        any reading in readings { reading is :unread(_) }
+      }
+  }
+
+  // `list` prints the archive's names.
+  claim if succeeds and command is :list(_) {
+    result.exit_code == 0 and any roster.print(_) returned text { io.printed() == text.bytes }
+  }
+
+  claim before roster.print(names) { archive.list_names(_) returned names }
 
   // There's one pass over the files' contents.
   claim archive.read_all.calls.size <= 1
