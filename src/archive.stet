@@ -24,6 +24,8 @@ pub fn Reading.digest_or_none(self) -> Sum? {
 
 // Returns everything but the folders, in byte order. A file's index is its place in this list.
 pub fn list_names(folder: io.Folder) -> List<Name> {
+  claim if succeeds { result.is_sorted() }
+
   var names = List<Name>()
   file_trees.walk_in(folder, entry => {
     match entry.event {
@@ -42,7 +44,7 @@ pub fn list_names(folder: io.Folder) -> List<Name> {
 // Reads the files on all cores. Batches spread the cost of handing out work over many small files,
 // and are smaller where there are few files, so that no core is left with all the large ones.
 pub fn read_all(folder: io.Folder, names: [Name]) -> List<Reading> {
-  claim if succeeds { result.size == names.size }
+  claim if succeeds { result.size == names.size and are_read(names, 0, result) }
 
   batch_size = (names.size / (cores.count() * batches_per_core)).clamp(1, max_batch_size)
   starts = List.filled_by(names.size.ceil_div(batch_size), batch => batch * batch_size)
@@ -50,9 +52,11 @@ pub fn read_all(folder: io.Folder, names: [Name]) -> List<Reading> {
     starts,
     start => read_batch(folder, names, start, min(start + batch_size, names.size)),
   )
+  prove every index, batch in batches { are_read(names, starts[index], batch) }
+
   var readings = List<Reading>()
   for index, batch in take batches {
-    invariant readings.size == min(index * batch_size, names.size)
+    invariant readings.size == min(index * batch_size, names.size) and are_read(names, 0, readings)
 
     readings.append(batch)
   }
@@ -60,8 +64,19 @@ pub fn read_all(folder: io.Folder, names: [Name]) -> List<Reading> {
   readings
 }
 
+// Whether each reading is that of its own file, counting from `start`.
+spec fn are_read(names: [Name], start: Int, readings: [Reading]) -> Bool {
+  every at, reading in readings {
+    any read_one(_, file, name, _) returned got {
+      file == start + at and names.get(file) == name and got == reading
+    }
+  }
+}
+
 fn read_batch(folder: io.Folder, names: [Name], start: Size, end: Size) -> List<Reading> {
-  claim if succeeds { result.size == max(end - start, 0) }
+  claim if succeeds {
+    result.size == max(end - start, 0) and are_read(names, start, result)
+  }
 
   var buffer = List.filled(buffer_size, u8(0)), readings = List<Reading>()
   for file in start..end {
@@ -72,20 +87,64 @@ fn read_batch(folder: io.Folder, names: [Name], start: Size, end: Size) -> List<
 }
 
 fn read_one(folder: io.Folder, file: Size, name: Name, edit buffer: [u8]) -> Reading {
+  proved require buffer.size > 0
+  spec path = system.decode_file_name(name)
+
+  // A plain file's digest is 40 bits of the SHA-256 of its index, an "f", and all that it holds.
+  claim every contents: List<u8> {
+    if result is :digest(sum) and is_opened(folder, path, contents) {
+      sum == big_endian(sha256.sha256_of(big_endian_bytes(file, 8) + "f" + contents)[..5])
+    }
+  }
+
+  claim io.Folder.open.calls.size == 1 and io.Folder.open(folder, path) called
+
+  // A file that couldn't be read has no digest, and any other has one.
+  claim if result is :digest(_) {
+    io.File.read_at never failed _
+      and every io.Folder.open(_, _) failed e { e.reason is :link | :not_file }
+  }
+
+  claim if result is :unread(_) { io.Folder.open failed _ or io.File.read_at failed _ }
+
   // With the index in the hash, equal files have unrelated digests. So two files that swap their
   // contents don't cancel in a group that they share.
   var hash = sha256.Sha256.new()
   hash.add(u64(file).be_bytes())
+  prove hash.has_input(big_endian_bytes(file, 8))
   hash_entry(folder, system.decode_file_name(name), edit hash, edit buffer) catch e {
     return :unread(e.reason)
   }
 
-  :digest(Sum(hash.digest().load_be64(0) >> (64 - sum_bits)))
+  :digest(shortened(hash.digest()))
+}
+
+fn shortened(digest: [u8; 32]) -> Sum {
+  claim result == big_endian(digest[..5])
+
+  Sum(digest.load_be64(0) >> (64 - sum_bits))
+}
+
+// Whether a plain file was opened, and each read of it agreed with these contents.
+spec fn is_opened(folder: io.Folder, path: Str, contents: [u8]) -> Bool {
+  io.Folder.open returned _ and io.holds(folder.name_of(path), contents) and contents.size < 1 << 59
 }
 
 // Adds a letter for the kind of entry, and then what it holds. A link isn't followed, and a pipe or
 // a device isn't read.
 fn hash_entry(folder: io.Folder, path: Str, edit hash: sha256.Sha256, edit buffer: [u8]) {
+  proved require buffer.size > 0
+  claim every earlier: List<u8> {
+    every contents: List<u8> {
+      if succeeds
+          and (old hash).has_input(earlier)
+          and is_opened(folder, path, contents)
+          and earlier.size <= 8 {
+        hash.has_input(earlier + "f" + contents)
+      }
+    }
+  }
+
   opened = folder.open(path) catch e {
     match e.reason {
       :link => hash.add(concat(["l", file_details.link_target_in(folder, path)]))
@@ -99,6 +158,16 @@ fn hash_entry(folder: io.Folder, path: Str, edit hash: sha256.Sha256, edit buffe
   hash.add("f")
   var offset = 0
   loop {
+    invariant every earlier: List<u8> {
+      every contents: List<u8> {
+        if (old hash).has_input(earlier)
+            and is_opened(folder, path, contents)
+            and earlier.size <= 8 {
+          0 <= offset <= contents.size and hash.has_input(earlier + "f" + contents[..offset])
+        }
+      }
+    }
+
     count = opened.read_at(offset, edit buffer)
     hash.add(buffer[..count])
     if count < buffer.size { break }
