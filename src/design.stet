@@ -41,6 +41,8 @@ pub proof fn no_file_is_covered(design: Design, file: Int, others: [Int]) {
   claim not design.is_covered(file, others)
 
   few_rounds_are_covered(design, file, others)
+
+  // There's one more round than this, so the others leave one of the file's groups alone.
   prove others.size * design.shape.degree <= design.shape.tolerance * design.shape.degree
 }
 

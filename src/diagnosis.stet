@@ -114,7 +114,6 @@ pub proof fn few_changes_are_conclusive(
 
   if diagnose(design, recorded, after) returns found {
     no_unchanged_file_is_blamed(design, recorded, before, after, changed)
-    prove every file in changed { found.suspects.has(file) }
     prove found.suspects.has(changed[0])
     no_longer_than(found.suspects, changed)
     changes_explain_all(design, recorded, before, after, changed, found.suspects)
@@ -269,10 +268,6 @@ fn explains_failures(design: Design, matches: [List<Bool>], suspects: [Size]) ->
   }
 
   for round in 0..design.shape.rounds() {
-    invariant every done in 0..min(round, matches.size) {
-      explain_round(suspects, design, matches[done], done)
-    }
-
     if not explains_round(design, matches[round], suspects, round) { return false }
   }
 
@@ -284,14 +279,7 @@ fn explains_round(design: Design, matches: [Bool], suspects: [Size], round: Size
 
   groups = design.groups_in(round)
   var is_explained = copy matches
-  for at, file in suspects {
-    invariant is_explained.size == matches.size and every group in 0..matches.size {
-      is_explained[group]
-        == (matches[group] or any done in suspects[..at] { design.group_of(done, round) == group })
-    }
-
-    is_explained[groups[file]] = true
-  }
+  for file in suspects { is_explained[groups[file]] = true }
 
   not is_explained.has(false)
 }

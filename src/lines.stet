@@ -60,12 +60,8 @@ pub proof fn a_wrong_character_fails(row: [u8], at: Size, wrong: u8) {
   spec typed = row.with_item_at(at, wrong)
   spec end = row.size - 9
   if at < end {
-    prove typed[..end] == row[..end].with_item_at(at, wrong)
-    prove typed[end + 1..] == row[end + 1..]
     crc.crc32_shows_change(0, row[..end], at, wrong)
   } else if at > end {
-    prove typed[..end] == row[..end]
-    prove typed[end + 1..] == row[end + 1..].with_item_at(at - end - 1, wrong)
     digits_decide(row[end + 1..], typed[end + 1..])
   }
 }
@@ -75,7 +71,6 @@ pub fn print(texts: [Text]) -> Text {
 
   var output = ""
   for index, text in texts {
-    invariant output.is_empty() or output.ends_with("\n")
     invariant if every text in texts { is_tidy(text) } {
       rows(output).size == index
         and every done, row in rows(output) { is_line(row, done + 1, texts[done]) }
@@ -98,13 +93,10 @@ fn print_line(number: Size, text: Str) -> Text {
   check = check_of(numbered).hex(check_digits)
   line = "{numbered.pad_end(check_column - 1)} {check}"
   proof if is_tidy(text) {
-    number_reads_back(number, 3)
-    words.tidy_texts_join(zero_padded(number, 3), text)
     prove is_word(check)
       and check.size == 8
       and check.bytes.parse_digits(16) == Int(crc.crc32_of(0, numbered))
     padding_is_ignored(numbered, check_column - 1 - numbered.char_count(), check)
-    prove as_row(line) == numbered.bytes + " " + check
     prove as_row(line)[..numbered.size] == numbered and as_row(line)[numbered.size + 1..] == check
   }
 

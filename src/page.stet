@@ -130,9 +130,6 @@ fn from_texts(texts: [List<u8>]) -> Page fails Flaw {
 
   if body.is_empty() or not body[0].starts_with(title) { fail Flaw.unknown_format }
   last = body.remove(body.size - 1)
-  prove every page: Page {
-    if texts == texts_of(page) { body == body_of(page) and last == seal_of(body_of(page)) }
-  }
 
   if not last.starts_with(ending) { fail Flaw.unfinished }
   if last != seal_line(body) { fail Flaw.wrong_seal }
@@ -256,13 +253,6 @@ fn parse_sums(rows: [Text]) -> List<Sum>? {
     invariant every page: Page {
       if rows == rows_of(in_order(page.sums)) {
         all_sums == in_order(page.sums)[..min(6 * index, in_order(page.sums).size)]
-      }
-    }
-
-    prove every page: Page {
-      if rows == rows_of(in_order(page.sums)) {
-        sums_in_row(in_order(page.sums), index).size > 0
-          and row == row_of(sums_in_row(in_order(page.sums), index))
       }
     }
 

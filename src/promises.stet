@@ -44,7 +44,6 @@ pub fn record_then_check(
     }
 
     if changed.size == 1 {
-      prove changed == [changed[0]]
       diagnosis.a_lone_change_is_found(design, recorded.sums, before, after, changed[0])
     }
   }

@@ -50,8 +50,6 @@ pub fn findings(
   for at, file in found.suspects {
     spec so_far = report.bytes.parts('\n')
 
-    invariant report.bytes.starts_with(opening(found.verdict, added.size))
-      and report.ends_with("\n")
     invariant so_far.size == at + 2
     invariant every done in 0..at {
       found.suspects[done] < min(names.size, readings.size)
@@ -68,14 +66,10 @@ pub fn findings(
     )
   }
 
-  spec with_suspects = report.bytes.parts('\n')
   for at, name in added {
     spec so_far = report.bytes.parts('\n')
 
-    invariant report.bytes.starts_with(opening(found.verdict, added.size))
-      and report.ends_with("\n")
     invariant so_far.size == found.suspects.size + at + 2
-    invariant every done in 0..found.suspects.size { so_far[1 + done] == with_suspects[1 + done] }
     invariant every done in 0..at {
       so_far[1 + found.suspects.size + done] == "added ".bytes + roster.escape(added[done])
     }
@@ -92,15 +86,7 @@ fn add_line(edit report: Text, line: Str) {
   claim report == old report + line + "\n"
   claim report.bytes.parts('\n') == before[..before.size - 1] + [line.bytes, []]
 
-  proof {
-    parts_join(line, '\n', [])
-    if report.size > 0 {
-      parts_join(report.bytes[..report.size - 1], '\n', [])
-      parts_join(report.bytes[..report.size - 1], '\n', line.bytes + "\n")
-      prove report.bytes + line + "\n"
-        == report.bytes[..report.size - 1] + "\n" + (line.bytes + "\n")
-    }
-  }
+  proof if report.size > 0 { parts_join(report.bytes[..report.size - 1], '\n', []) }
 
   report.add(line)
   report.push('\n')

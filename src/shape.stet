@@ -113,7 +113,6 @@ pub fn smallest(files: FileCount, tolerance: Tolerance) -> Shape {
   while order <= best.groups() / tolerance {
     invariant best.files == files and best.tolerance == tolerance and best.is_sound()
     invariant best.groups() <= files and beats_plain(best)
-    invariant best.order < order or best.degree == 0
 
     // No smaller field has a better shape.
     invariant every smaller in 2..order {

@@ -72,7 +72,6 @@ proof fn rearrange(field: Field, x: Int, r: Int, h: Int, t: Int, u: Int, c: Int)
   )
 
   spec rest = field.times(h, field.plus(field.times(x, u), t))
-  field.laws(x, u, 0)
   field.laws(x, t, field.times(h, u))
   field.laws(t, r, h)
   field.laws(x, h, u)

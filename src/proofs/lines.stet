@@ -49,10 +49,8 @@ proof fn padding_is_ignored(numbered: [u8], padding: Int, check: [u8]) {
 
   claim as_row(line) == numbered + " " + check and not line.has('\n')
 
-  prove line == numbered + " " + (repeated_byte(' ', padding) + check)
   prove line.lower_ascii() == line
   prove not line.starts_with([0xef, 0xbb, 0xbf])
-  words.words_split(numbered, repeated_byte(' ', padding) + check)
   words.spaces_are_skipped(repeated_byte(' ', padding), check)
   words.one_word(check)
   words.tidy_words_rejoin(numbered)

@@ -19,8 +19,6 @@ proof fn sum_is_readable(sum: Sum) {
 proof fn decimal_is_readable(number: Int) {
   require number >= 0
   claim is_word(signed_decimal(number)) and parsed_int(signed_decimal(number)) == number
-
-  int_reads_back(number, 0)
 }
 
 spec fn are_spelled(typed: [[u8]], printed: [Sum]) -> Bool {
@@ -69,12 +67,7 @@ proof fn header_is_readable(page: Page) {
   hex_is_readable(Int(page.names), 8)
   words.joined_words_split(files_words(page))
   words.joined_words_split(design_words(page.shape))
-  number_reads_back(page.recorded_on.year, 4)
-  number_reads_back(page.recorded_on.month, 2)
-  number_reads_back(page.recorded_on.day, 2)
-  prove is_word(time.date_text(page.recorded_on))
   words.one_word(time.date_text(page.recorded_on))
-  words.tidy_texts_join("onepage format 1 recorded", time.date_text(page.recorded_on))
 }
 
 proof fn body_is_tidy(page: Page) {
@@ -87,18 +80,12 @@ proof fn body_is_tidy(page: Page) {
   }
 }
 
-proof fn seal_is_tidy(body: [[u8]]) {
-  claim is_tidy(seal_of(body))
-
-  codec.hex_digits_match_bytes(sha256.sha256_of(body.join("\n"))[..8])
-}
+proof fn seal_is_tidy(body: [[u8]]) { claim is_tidy(seal_of(body)) }
 
 proof fn texts_are_utf8(page: Page) {
   claim every text in texts_of(page) { is_utf8(text) }
 
   body_is_tidy(page)
-  seal_is_tidy(body_of(page))
-  prove every text in texts_of(page) { is_utf8(text) } by { utf8_ascii(text) }
 }
 
 // What `parse_header` takes from each line.
@@ -122,7 +109,6 @@ proof fn body_is_readable(page: Page) {
   header_is_readable(page)
   time.date_text_round_trip(page.recorded_on, [])
   decimal_is_readable(page.shape.files)
-  decimal_is_readable(page.shape.tolerance)
   hex_is_readable(Int(page.names), 8)
   no_round_is_empty(page.sums)
 }

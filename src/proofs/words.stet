@@ -31,47 +31,21 @@ pub proof fn words_split(a: [u8], b: [u8]) {
   decreases a.size
   claim (a + " " + b).word_list() == a.word_list() + b.word_list()
 
-  spec whole = a + " " + b
   spec start = a.word_start(0)
-  if start == a.size {
-    spaces_are_skipped(a + " ", b)
-  } else {
-    spec end = a.word_end(start + 1)
-    prove whole.word_start(0) == start
-    prove whole.word_end(start + 1) == end
-    prove whole[end..] == a[end..] + " " + b
-    prove whole[start..end] == a[start..end]
-    words_split(a[end..], b)
-  }
+  if start < a.size { words_split(a[a.word_end(start + 1)..], b) }
 }
 
 pub proof fn spaces_are_skipped(spaces: [u8], text: [u8]) {
   require every c in spaces { c.is_space() }
   claim (spaces + text).word_list() == text.word_list()
-
-  spec whole = spaces + text
-  spec start = text.word_start(0)
-  prove whole.word_start(0) == spaces.size + start
-  if start < text.size {
-    spec end = text.word_end(start + 1)
-    prove whole.word_end(spaces.size + start + 1) == spaces.size + end
-    prove whole[spaces.size + end..] == text[end..]
-    prove whole[spaces.size + start..spaces.size + end] == text[start..end]
-  }
 }
 
 pub proof fn joined_words_split(words: [[u8]]) {
   require words.size > 0, every word in words { is_word(word) }
   claim words.join(" ").word_list() == words and is_tidy(words.join(" "))
 
-  spec last = words[words.size - 1]
   spec earlier = words[..words.size - 1]
-  one_word(last)
-  if words.size > 1 {
-    joined_words_split(earlier)
-    words_split(earlier.join(" "), last)
-    tidy_texts_join(earlier.join(" "), last)
-  }
+  if words.size > 1 { joined_words_split(earlier) }
 }
 
 pub proof fn tidy_words_rejoin(text: [u8]) {
@@ -83,8 +57,5 @@ pub proof fn tidy_words_rejoin(text: [u8]) {
     prove text == text[..at] + " " + text[at + 1..]
     tidy_words_rejoin(text[..at])
     one_word(text[at + 1..])
-    words_split(text[..at], text[at + 1..])
-  } else {
-    one_word(text)
   }
 }
