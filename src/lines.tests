@@ -71,3 +71,8 @@ test "a lost, repeated or moved line is noticed" {
   expect read("{a}\n{b}\n{b}\n{c}") fails :out_of_place(3)
   expect read("{b}\n{a}\n{c}") fails :out_of_place(1)
 }
+
+test "every line that fails is reported by its place in the input, counting blank lines" {
+  printed = print(sample)
+  expect read("\nsmudge\n" + printed.replace("end", "emd")) fails :failed_checks([2, 5])
+}

@@ -1,3 +1,4 @@
+import crc
 import random
 
 fn sample(files: FileCount, tolerance: Tolerance, seed: u64) -> Page {
@@ -54,6 +55,7 @@ test "a sealed page that this program wouldn't print is refused" {
     ("2027-01-07", "2027-02-31"),
     ("files 100", "files 0"),
     ("files 100", "files 20"),
+    ("files 100", "files 1 00"),
     ("files 100", "files 72057594037927936"),
     ("tolerance 2", "tolerance 0"),
     ("tolerance 2", "tolerance 9223372036854775807"),
@@ -69,4 +71,10 @@ test "so is one with too few sums or too many" {
   body = sample(100, 2, 1).body()
   for kept in 1..body.size { expect read(sealed(body[..kept])) fails Flaw.unknown_format }
   expect read(sealed(body + ["0123456789"])) fails Flaw.unknown_format
+}
+
+test "a line that isn't UTF-8 is refused, though it passes its check" {
+  numbered = concat(["001 onepage format 1 recorded ", [0xff]])
+  typed = concat([numbered, " ", crc.crc32(0, numbered).hex(8)])
+  expect read(typed) fails Flaw.unknown_format
 }
