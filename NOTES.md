@@ -16,10 +16,10 @@
 5. A mistake in copying the page is never blamed on a file: each line's check is tested first.
 6. No design that the command can build has fewer groups than the one that it chooses.
 7. Each file is read once, and the archive is never written to.
+8. A printed page stays readable. Any change to the numbering, digests, fields or choice of design
+   needs a new format number, and a reader for the old one.
 
 ## Other rules
-- A printed page must stay readable. Any change to the numbering, digests, fields or choice of design
-  needs a new format number, and a reader for the old one.
 - Hidden files count. Empty folders, times, owners and modes don't.
 - A pipe, socket or device counts by its name alone, and isn't read.
 - `record` prints no page if the archive is empty, if any file can't be read, or if its output is
