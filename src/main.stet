@@ -142,6 +142,7 @@ fn run(command: Command) -> Outcome {
   // A page that can't be read is reported as such, before the archive is looked at.
   claim if succeeds { (result.exit_code == 4) == (page.read failed _) }
   claim before archive.list_names(_) { page.read never failed _ }
+  claim before io.Folder.open_to_read(_) { command is not :check(_, _, _) or page.read returned _ }
 
   // `record` prints the page for the names that it listed and the digests that it read, with the
   // smallest design for the tolerance. Or else it prints nothing.
@@ -182,6 +183,16 @@ fn run(command: Command) -> Outcome {
   }
 
   claim before roster.print(names) { archive.list_names(_) returned names }
+
+  // A command fails exactly when its input can't be read, or its output can't be written.
+  claim fails
+    == (io.is_within failed _
+      or io.Folder.open_to_read failed _
+      or archive.list_names failed _
+      or io.reader_or_stdin failed _
+      or io.Reader.read_all failed _
+      or io.read failed _
+      or io.write_stdout failed _)
 
   // There's one pass over the files' contents.
   claim archive.read_all.calls.size <= 1
