@@ -55,3 +55,12 @@ test "a folder that can't be listed isn't passed over" {
   Fs.denied = ["archive/locked"]
   expect readings() fails io.Error { reason: :denied, .. }
 }
+
+// The system gives the same error for a disk that has come unplugged as it does for a socket.
+test "a plain file that won't open isn't taken for a pipe or a device" {
+  Fs.files["archive/a"] = "deed".bytes
+  folder = io.Folder.open_to_read("archive")
+  names = list_names(folder)
+  Disk.open.answer_next(:failed(:not_file))
+  expect read_all(folder, names) == [:unread(:not_file)]
+}
