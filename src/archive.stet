@@ -90,11 +90,24 @@ fn read_one(folder: io.Folder, file: Size, name: Name, edit buffer: [u8]) -> Rea
   proved require buffer.size > 0
   spec path = system.decode_file_name(name)
 
-  // A plain file's digest is 40 bits of the SHA-256 of its index, an "f", and all that it holds.
+  // A plain file's digest covers all that it holds.
   claim every contents: List<u8> {
     if result is :digest(sum) and is_opened(folder, path, contents) {
-      sum == big_endian(sha256.sha256_of(big_endian_bytes(file, 8) + "f" + contents)[..5])
+      sum == digest_of(file, "f", contents)
     }
+  }
+
+  // Any other digest is that of a link's target, or of what was seen to be a pipe or the like.
+  claim if result is :digest(sum) {
+    io.Folder.open returned _
+      or (any file_details.link_target_in(_, asked) returned target {
+        asked == path and sum == digest_of(file, "l", target)
+      })
+      or any io.Folder.stat(_, asked) returned found {
+        asked == path
+          and found?.kind is some(:pipe | :socket | :char_device | :block_device)
+          and sum == digest_of(file, "s", [])
+      }
   }
 
   claim io.Folder.open.calls.size == 1 and io.Folder.open(folder, path) called
@@ -117,6 +130,11 @@ fn read_one(folder: io.Folder, file: Size, name: Name, edit buffer: [u8]) -> Rea
   }
 
   :digest(shortened(hash.digest()))
+}
+
+// Forty bits of the SHA-256 of an entry's index, a letter for its kind, and what it holds.
+spec fn digest_of(file: Size, letter: [u8], held: [u8]) -> Int {
+  big_endian(sha256.sha256_of(big_endian_bytes(file, 8) + letter + held)[..5])
 }
 
 fn shortened(digest: [u8; 32]) -> Sum {
