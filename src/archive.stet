@@ -166,7 +166,7 @@ fn hash_entry(folder: io.Folder, path: Str, edit hash: sha256.Sha256, edit buffe
   opened = folder.open(path) catch e {
     match e.reason {
       :link => hash.add(concat(["l", file_details.link_target_in(folder, path)]))
-      :not_file => hash.add("s")
+      :not_file if is_special(folder, path) => hash.add("s")
       else => fail e
     }
 
@@ -191,4 +191,9 @@ fn hash_entry(folder: io.Folder, path: Str, edit hash: sha256.Sha256, edit buffe
     if count < buffer.size { break }
     offset += count
   }
+}
+
+// Opening can't tell, since a plain file fails in the same way if its disk has gone away.
+fn is_special(folder: io.Folder, path: Str) -> Bool {
+  folder.stat(path)?.kind is some(:pipe | :socket | :char_device | :block_device)
 }
