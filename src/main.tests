@@ -160,3 +160,16 @@ test "a list that the page doesn't vouch for isn't used" with scenarios {
     }
   })
 }
+
+test "a file whose place a folder has taken is missing" with scenarios {
+  with_page(_ => {
+    write_file("list", run_command("list deeds").stdout)
+    remove_file(deed(5))
+    write_file("{deed(5)}/scan", "deed 5")
+    expect run_command("check deeds page --list list") == verdict(1, [
+      "CHANGED: 1 of 100 files, and 1 added",
+      "missing 5 005.txt",
+      "added 005.txt/scan",
+    ])
+  })
+}
