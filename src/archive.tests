@@ -64,3 +64,43 @@ test "a plain file that won't open isn't taken for a pipe or a device" {
   Disk.open.answer_next(:failed(:not_file))
   expect read_all(folder, names) == [:unread(:not_file)]
 }
+
+type Entry = nothing | file | link | pipe
+
+// There are few names, so that two trees often have different things in the same place.
+type Tree = entry(Entry) | folder(Entry, Tree)
+
+// Makes the tree at this name in the archive, and returns the names of all but its folders.
+fn plant(tree: Tree, name: Str) -> List<Name> {
+  top: Path = "archive"
+  path = top.inside(name) else panic("the names stay inside")
+  match tree {
+    :entry(:nothing) => return []
+    :entry(:file) => io.save(path, name)
+    :entry(:link) => file_details.make_symlink(".", path)
+    :entry(:pipe) => file_details.make_pipe(path, 0o600)
+    :folder(first, second) => {
+      io.make_folders(path)
+      return plant(:entry(first), "{name}/a") + plant(second, "{name}/b")
+    }
+  }
+
+  [concat([name])]
+}
+
+test "every entry is found, and just those that are gone are missing" (before: Tree, after: Tree) {
+  io.make_folders("archive")
+  folder = io.Folder.open_to_read("archive")
+  recorded = plant(before, "top")
+  expect list_names(folder) == recorded
+
+  io.remove_tree("archive/top")
+  present = plant(after, "top")
+  for file, reading in read_all(folder, recorded) {
+    if present.has(recorded[file]) {
+      expect reading is :digest(_)
+    } else {
+      expect reading == :unread(:missing)
+    }
+  }
+}
