@@ -25,6 +25,7 @@
 - `record` prints no page if the archive is empty, if any file can't be read, or if its output is
   redirected into the archive.
 - A folder that can't be listed stops any command, with exit code 2.
+- A file is also missing if a folder has taken its place, or a file or a link has taken its folder's.
 - In `check`, a missing or unreadable file counts toward the tolerance. An added one doesn't.
 - A group that fails though all its files were cleared also makes the result inconclusive.
 - `--list` is only read if the archive's names differ from the page's. A list that doesn't match the

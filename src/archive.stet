@@ -126,7 +126,8 @@ fn read_one(folder: io.Folder, file: Size, name: Name, edit buffer: [u8]) -> Rea
   hash.add(u64(file).be_bytes())
   prove hash.has_input(big_endian_bytes(file, 8))
   hash_entry(folder, system.decode_file_name(name), edit hash, edit buffer) catch e {
-    return :unread(e.reason)
+    // A file is gone too if a folder has taken its place, or something else has taken its folder's.
+    return :unread(if e.reason is :is_folder | :not_folder | :link { :missing } else { e.reason })
   }
 
   :digest(shortened(hash.digest()))
