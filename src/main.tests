@@ -77,11 +77,17 @@ test "two files that swap their contents are named" (a: DeedNumber, b: DeedNumbe
   })
 }
 
-test "a file that can't be read is named" with scenarios {
+test "a file that can't be read is named, but isn't said to have changed" with scenarios {
   with_page(_ => {
     main_host().edit_disk((edit disk) => { disk.denied = [deed(7)] })
+    headline = "INCONCLUSIVE: 1 of 100 files couldn't be read, and may be unchanged"
+    unreadable = "unreadable 7 007.txt (access is denied)"
+    expect run_command("check deeds page") == verdict(3, [headline, unreadable])
+
+    // Within the tolerance, a file that did change is still named for certain.
+    write_file(deed(60), "")
     expect run_command("check deeds page")
-      == verdict(1, ["CHANGED: 1 of 100 files", "unreadable 7 007.txt (access is denied)"])
+      == verdict(3, [headline, unreadable, "changed 60 060.txt"])
   })
 }
 
