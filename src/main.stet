@@ -139,6 +139,14 @@ fn run(command: Command) -> Outcome {
     report.findings called
   }
 
+  // A file that can't be read may be unchanged. So there's no page, and no verdict of INTACT or
+  // CHANGED, unless every file was read or is gone.
+  claim every archive.read_all(_, _) returned readings {
+    if succeeds and result.exit_code <= 1 {
+      every reading in readings { reading is :digest(_) | :unread(:missing) }
+    }
+  }
+
   // A page that can't be read is reported as such, before the archive is looked at.
   claim if succeeds { (result.exit_code == 4) == (page.read failed _) }
   claim before archive.list_names(_) { page.read never failed _ }

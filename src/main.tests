@@ -91,6 +91,18 @@ test "a file that can't be read is named, but isn't said to have changed" with s
   })
 }
 
+test "whatever fails, a check gives the true verdict or none" with scenarios {
+  scenarios.run(main, autostart: false, () => {
+    for name in ["a", "box/b"] { write_file("deeds/{name}", "deed") }
+    write_file("page", run_command("record deeds").stdout)
+    write_file("deeds/box/b", each("deed", "dead"))
+    truth = run_command("check deeds page")
+    found = simulate(() => run_command("check deeds page"))
+    expect found.exit_code is not (0 | 1 | 4)
+      or (found.exit_code, found.stdout) == (truth.exit_code, truth.stdout)
+  })
+}
+
 test "one change more than the tolerance is inconclusive" with scenarios {
   with_page(_ => {
     for number in 1..=3 { write_file(deed(number), "") }
