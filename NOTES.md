@@ -6,6 +6,8 @@
 - **Is a lost or added file a "changed" one?** SPEC.md calls the archive fixed. Such a file shifts
   the other files' numbers, and a page has no room for names. So the page alone only shows that the
   names differ. To name those files too, keep a list of the names, which the page vouches for.
+- **Has a file that can't be read changed?** A bad sector looks the same as a lost connection or a lack
+  of memory. So the file is named, but the verdict is INCONCLUSIVE and not CHANGED.
 - **What if the design needs more than one sheet?** It's printed whole, with a warning.
 
 ## Rules that must always hold
@@ -27,6 +29,8 @@
 - A folder that can't be listed stops any command, with exit code 2.
 - A file is also missing if a folder has taken its place, or a file or a link has taken its folder's.
 - In `check`, a missing or unreadable file counts toward the tolerance. An added one doesn't.
+- An unreadable file makes the result inconclusive. Within the tolerance, the files that did change are
+  still called "changed" beside it.
 - A group that fails though all its files were cleared also makes the result inconclusive.
 - `--list` is only read if the archive's names differ from the page's. A list that doesn't match the
   page is ignored, with a warning.

@@ -22,6 +22,9 @@ pub fn Reading.digest_or_none(self) -> Sum? {
   if self is :digest(sum) { sum } else { none }
 }
 
+// Whether nothing is known of the file. Unlike one that's gone, it may be unchanged.
+pub fn Reading.is_unreadable(self) -> Bool { self is :unread(reason) and reason is not :missing }
+
 // Returns everything but the folders, in byte order. A file's index is its place in this list.
 pub fn list_names(folder: io.Folder) -> List<Name> {
   claim if succeeds { result.is_sorted() }

@@ -6,7 +6,7 @@ import ./sums { Sum }
 
 pub type Verdict =
   | intact
-  | conclusive         // The suspects are the files that changed.
+  | conclusive         // The suspects are the files that changed or couldn't be read.
   | too_many_suspects  // Some of them may be unchanged.
   | contradictory      // A group fails though all its files were cleared, so some sum misleads.
 

@@ -125,10 +125,11 @@ fn run(command: Command) -> Outcome {
   }
 
   // The findings are printed as they are, and the exit code follows their verdict.
-  claim every report.findings(_, found, _, _, added) returned findings {
+  claim every report.findings(_, found, _, readings, added) returned findings {
     fails
       or io.printed() == findings.bytes
         and result.exit_code == match found.verdict {
+          _ if readings.any(Reading.is_unreadable) => 3
           :intact => if added.is_empty() { 0 } else { 1 }
           :conclusive => 1
           :too_many_suspects | :contradictory => 3
@@ -285,6 +286,7 @@ fn compare(folder: io.Folder, recorded: Page, names: [Name], added: [Name]) -> O
   found = diagnosis.diagnose(Design.new(recorded.shape), recorded.sums, digests)
   io.write_stdout(report.findings(recorded, found, names, readings, added))
   match found.verdict {
+    _ if readings.any(Reading.is_unreadable) => :inconclusive
     :intact if added.is_empty() => :success
     :intact | :conclusive => :changed
     :too_many_suspects | :contradictory => :inconclusive

@@ -6,7 +6,8 @@ import ./page { Flaw, Page }
 import ./roster
 
 // How a report begins.
-pub spec fn opening(verdict: Verdict, added: Int) -> [u8] {
+pub spec fn opening(verdict: Verdict, unreadable: Int, added: Int) -> [u8] {
+  if unreadable > 0 { return "INCONCLUSIVE: " }
   match verdict {
     :intact => if added == 0 { "INTACT: " } else { "CHANGED: " }
     :conclusive => "CHANGED: "
@@ -32,7 +33,9 @@ pub fn findings(
   added: [Name],
 ) -> Text {
   spec rows = result.bytes.parts('\n')
-  claim result.bytes.starts_with(opening(found.verdict, added.size))
+  claim result.bytes.starts_with(
+    opening(found.verdict, readings.count(Reading.is_unreadable), added.size)
+  )
   claim rows.size == 1 + found.suspects.size + added.size + 1 and result.ends_with("\n")
   claim every at, file in found.suspects {
     file < min(names.size, readings.size)
@@ -46,7 +49,10 @@ pub fn findings(
   }
 
   var report = ""
-  add_line(edit report, headline(recorded, found, added.size))
+  add_line(
+    edit report,
+    headline(recorded, found, readings.count(Reading.is_unreadable), added.size),
+  )
   for at, file in found.suspects {
     spec so_far = report.bytes.parts('\n')
 
@@ -104,12 +110,14 @@ fn suspect_line(verdict: Verdict, entry: Str, reading: Reading) -> Text {
   }
 }
 
-fn headline(recorded: Page, found: Diagnosis, added: Size) -> Text {
-  claim result.bytes.starts_with(opening(found.verdict, added)) and not result.has('\n')
+fn headline(recorded: Page, found: Diagnosis, unreadable: Size, added: Size) -> Text {
+  claim result.bytes.starts_with(opening(found.verdict, unreadable, added)) and not result.has('\n')
 
   files = recorded.shape.files.with_noun("file", "files")
   additions: Text = if added > 0 { ", and {added.with_commas()} added" } else { "" }
   match found.verdict {
+    :intact | :conclusive if unreadable > 0 =>
+      "INCONCLUSIVE: {unreadable.with_commas()} of {files} couldn't be read, and may be unchanged"
     :intact if added == 0 => "INTACT: no change in {files}"
     :intact | :conclusive => "CHANGED: {found.suspects.size.with_commas()} of {files}{additions}"
     :too_many_suspects =>
