@@ -40,6 +40,17 @@ mv out page
 expect_text page 'files 104 '
 expect_exit 0 "$PROGRAM" check archive page
 
+# No command takes its own output or its log for a file of the archive.
+for command in 'list archive' 'check archive page' 'record archive'; do
+  expect_exit 2 sh -c '"$PROGRAM" $0 > archive/own' "$command"
+  expect_text err 'the output file is inside the archive'
+  test ! -s archive/own
+  expect_exit 2 sh -c '"$PROGRAM" $0 2> archive/own' "$command"
+  expect_text archive/own 'the output file is inside the archive'
+  test ! -s out
+  rm archive/own
+done
+
 # A copy is intact too, whatever its files' times and modes.
 cp -R archive copy
 chmod 400 copy/deeds/100
