@@ -54,6 +54,12 @@ fn main() -> u8 {
   claim every run(_) failed _ { result == 2 }
   claim run called or cli.read<Command>(_, _, _, _, _) failed _
 
+  // The archive isn't opened unless both the output and the messages go elsewhere.
+  claim before io.Folder.open_to_read(path) {
+    io.is_within(stdout_path(), path) returned false
+      and io.is_within(stderr_path(), path) returned false
+  }
+
   command = cli.read<Command>("onepage") catch e { return cli.report(e) }
   outcome = run(command) catch e {
     warn(e.unquoted())
@@ -227,7 +233,7 @@ fn run(command: Command) -> Outcome {
 
 fn record(path: Path, tolerance: Tolerance) -> Outcome {
   // The page would record its own empty file, and never match the archive again.
-  if io.is_within("/dev/stdout", path) {
+  if io.is_within(stdout_path(), path) {
     warn("the output file is inside the archive; remove it, and save the page elsewhere")
     return :couldnt_run
   }
@@ -292,5 +298,10 @@ fn compare(folder: io.Folder, recorded: Page, names: [Name], added: [Name]) -> O
     :too_many_suspects | :contradictory => :inconclusive
   }
 }
+
+// These are functions because a claim can't write out a Path.
+fn stdout_path() -> Path { "/dev/stdout" }
+
+fn stderr_path() -> Path { "/dev/stderr" }
 
 fn warn(message: Str) { io.print_error("onepage: {message}") }
