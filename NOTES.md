@@ -24,8 +24,9 @@
 ## Other rules
 - Hidden files count. Empty folders, times, owners and modes don't.
 - A pipe, socket or device counts by its name alone, and isn't read.
-- `record` prints no page if the archive is empty, if any file can't be read, or if its output is
-  redirected into the archive.
+- `record` prints no page if the archive is empty, or if any file can't be read.
+- Any command stops with exit code 2 if its standard output or error is redirected into the archive.
+  Its message still goes to standard error, wherever that leads.
 - A folder that can't be listed stops any command, with exit code 2.
 - A file is also missing if a folder has taken its place, or a file or a link has taken its folder's.
 - In `check`, a missing or unreadable file counts toward the tolerance. An added one doesn't.

@@ -18,7 +18,7 @@ type Command =
   | check(archive: cli.File, page: cli.FileOrDash, CheckOptions)  // compare it with its page
   | list(archive: cli.File)                                       // print its numbered names
 
-spec fn Command.folder(self) -> Path {
+fn Command.folder(self) -> Path {
   match self {
     :record(folder, _) | :check(folder, _, _) | :list(folder) => folder.path()
   }
@@ -52,7 +52,9 @@ fn main() -> u8 {
   claim before run(asked) { cli.read<Command>(_, _, _, _, _) returned asked }
   claim every run(_) returned outcome { result == outcome.exit_code }
   claim every run(_) failed _ { result == 2 }
-  claim run called or cli.read<Command>(_, _, _, _, _) failed _
+  claim run called
+    or cli.read<Command>(_, _, _, _, _) failed _
+    or (result == 2 and (io.is_within returned true or io.is_within failed _))
 
   // The archive isn't opened unless both the output and the messages go elsewhere.
   claim before io.Folder.open_to_read(path) {
@@ -61,12 +63,23 @@ fn main() -> u8 {
   }
 
   command = cli.read<Command>("onepage") catch e { return cli.report(e) }
-  outcome = run(command) catch e {
+  outcome = run_if_safe(command) catch e {
     warn(e.unquoted())
     Outcome.couldnt_run
   }
 
   outcome.exit_code
+}
+
+// A command would take its own output for one of the archive's files.
+fn run_if_safe(command: Command) -> Outcome {
+  folder = command.folder()
+  if io.is_within(stdout_path(), folder) or io.is_within(stderr_path(), folder) {
+    warn("the output file is inside the archive; send it elsewhere, and remove it if it's new")
+    return :couldnt_run
+  }
+
+  run(command)
 }
 
 fn run(command: Command) -> Outcome {
@@ -183,13 +196,11 @@ fn run(command: Command) -> Outcome {
       and archive.read_all(_, names) returned digests.map(Reading.digest)
   }
 
-  // It only refuses for output inside the archive, an empty archive, or a file that it can't read.
+  // It only refuses for an empty archive, or a file that it can't read.
   claim if succeeds and command is :record(_, _) and result.exit_code != 0 {
-    io.is_within returned true
-      or archive.list_names returned []
-      or any archive.read_all(_, _) returned readings {
-        any reading in readings { reading is :unread(_) }
-      }
+    archive.list_names returned [] or any archive.read_all(_, _) returned readings {
+      any reading in readings { reading is :unread(_) }
+    }
   }
 
   // `list` prints the archive's names.
@@ -201,8 +212,7 @@ fn run(command: Command) -> Outcome {
 
   // A command fails exactly when its input can't be read, or its output can't be written.
   claim fails
-    == (io.is_within failed _
-      or io.Folder.open_to_read failed _
+    == (io.Folder.open_to_read failed _
       or archive.list_names failed _
       or io.reader_or_stdin failed _
       or io.Reader.read_all failed _
@@ -213,7 +223,7 @@ fn run(command: Command) -> Outcome {
   claim archive.read_all.calls.size <= 1
 
   match command {
-    :record(folder, options) => record(folder.path(), options.tolerance)
+    :record(folder, options) => record(io.Folder.open_to_read(folder.path()), options.tolerance)
     :list(folder) => list(io.Folder.open_to_read(folder.path()))
     :check(folder, page_file, options) => {
       typed = io.reader_or_stdin(page_file.path()).read_all()
@@ -231,14 +241,7 @@ fn run(command: Command) -> Outcome {
   }
 }
 
-fn record(path: Path, tolerance: Tolerance) -> Outcome {
-  // The page would record its own empty file, and never match the archive again.
-  if io.is_within(stdout_path(), path) {
-    warn("the output file is inside the archive; remove it, and save the page elsewhere")
-    return :couldnt_run
-  }
-
-  folder = io.Folder.open_to_read(path)
+fn record(folder: io.Folder, tolerance: Tolerance) -> Outcome {
   names = archive.list_names(folder)
   if names.is_empty() {
     warn("the archive has no files")
