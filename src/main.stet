@@ -196,6 +196,11 @@ fn run(command: Command) -> Outcome {
       and archive.read_all(_, names) returned digests.map(Reading.digest)
   }
 
+  // The page bears the date on which it was made.
+  claim before Page.new(date, _, _, _) {
+    any Clock.now() returned now { date == time.date(now) }
+  }
+
   // It only refuses for an empty archive, or a file that it can't read.
   claim if succeeds and command is :record(_, _) and result.exit_code != 0 {
     archive.list_names returned [] or any archive.read_all(_, _) returned readings {

@@ -26,6 +26,8 @@ spec fn with_size(name: Name) -> [u8] { big_endian_bytes(name.size, 8) + name }
 
 // Returns a line for each file, with its number and its name.
 pub fn print(names: [Name]) -> Text {
+  claim result == range_list(0, names.size).flat_map(file => entry(file, names[file]).bytes + "\n")
+
   var text = ""
   for file, name in names { text.add("{entry(file, name)}\n") }
   text

@@ -9,6 +9,10 @@ test "only awkward bytes are escaped" {
   expect escape(['a', '\n', '\\', 0xff]) == `a\x0a\x5c\xff`
 }
 
+test "a list numbers its files from 1, as a report does" {
+  expect print(names_of(["a", "b c"])) == "1 a\n2 b c\n"
+}
+
 test "a list reads back, whatever bytes its names have" (names: List<Name>) {
   expect read(print(names)) == names
 }
