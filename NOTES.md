@@ -9,6 +9,11 @@
 - **Has a file that can't be read changed?** A bad sector looks the same as a lost connection or a lack
   of memory. So the file is named, but the verdict is INCONCLUSIVE and not CHANGED.
 - **What if the design needs more than one sheet?** It's printed whole, with a warning.
+- **Should `check` always test its `--list`?** It's only read if the names differ, so a lost or damaged
+  list goes unnoticed while a new one could still be made. It could warn, or stop, on every run.
+- **Should `record` save the page itself?** It can't see past a pipe, so `record deeds | tee deeds/page`
+  may record that empty file, and then the page won't match. An option that named the page's file could
+  be checked, but the command would need the right to write.
 
 ## Rules that must always hold
 1. No file's groups are all covered by the groups of as many other files as the tolerance allows.
@@ -34,5 +39,5 @@
   still called "changed" beside it.
 - A group that fails though all its files were cleared also makes the result inconclusive.
 - `--list` is only read if the archive's names differ from the page's. A list that doesn't match the
-  page is ignored, with a warning.
+  page, even by a blank line, is ignored with a warning.
 - The page's date is in UTC.
