@@ -1,20 +1,5 @@
 # Notes
 
-## Open questions
-- **Where do the files' numbers come from?** SPEC.md says "numbered files". Here the command numbers
-  them itself, in the byte order of their paths, so an archive needs no special names.
-- **Is a lost or added file a "changed" one?** SPEC.md calls the archive fixed. Such a file shifts
-  the other files' numbers, and a page has no room for names. So the page alone only shows that the
-  names differ. To name those files too, keep a list of the names, which the page vouches for.
-- **Has a file that can't be read changed?** A bad sector looks the same as a lost connection or a lack
-  of memory. So the file is named, but the verdict is INCONCLUSIVE and not CHANGED.
-- **What if the design needs more than one sheet?** It's printed whole, with a warning.
-- **Should `check` always test its `--list`?** It's only read if the names differ, so a lost or damaged
-  list goes unnoticed while a new one could still be made. It could warn, or stop, on every run.
-- **Should `record` save the page itself?** It can't see past a pipe, so `record deeds | tee deeds/page`
-  may record that empty file, and then the page won't match. An option that named the page's file could
-  be checked, but the command would need the right to write.
-
 ## Rules that must always hold
 1. No file's groups are all covered by the groups of as many other files as the tolerance allows.
 2. If no more files changed than the tolerance allows, an unchanged file is never blamed.
@@ -25,19 +10,35 @@
 7. Each file is read once, and the archive is never written to.
 8. A printed page stays readable. Any change to the numbering, digests, fields or choice of design
    needs a new format number, and a reader for the old one.
+9. If the page is good, the user is always told when the list that they gave couldn't name a lost file.
+10. While the archive's names match the page, no list changes the report or the exit code.
+11. A new list is never advised once the names differ, since that would destroy the only record of them.
 
 ## Other rules
-- Hidden files count. Empty folders, times, owners and modes don't.
+- Files are numbered by the byte order of their paths.
+- Hidden files count, and so do the files in hidden folders. Empty folders, times, owners and modes don't.
 - A pipe, socket or device counts by its name alone, and isn't read.
 - `record` prints no page if the archive is empty, or if any file can't be read.
+- A page that needs more than one sheet is printed whole, with a warning.
 - Any command stops with exit code 2 if its standard output or error is redirected into the archive.
-  Its message still goes to standard error, wherever that leads.
+  It reads no page or list then. Its message still goes to standard error, wherever that leads.
 - A folder that can't be listed stops any command, with exit code 2.
 - A file is also missing if a folder has taken its place, or a file or a link has taken its folder's.
 - In `check`, a missing or unreadable file counts toward the tolerance. An added one doesn't.
 - An unreadable file makes the result inconclusive. Within the tolerance, the files that did change are
   still called "changed" beside it.
 - A group that fails though all its files were cleared also makes the result inconclusive.
-- `--list` is only read if the archive's names differ from the page's. A list that doesn't match the
-  page, even by a blank line, is ignored with a warning.
+- Every miscopied line of a page is reported in one run.
+- A `--list` is read and tested on every run whose page is good. It isn't read after a bad page.
+  - If the archive's names match the page, a list that doesn't match or can't be read gets one line on
+    standard error, which advises making a new one. A good list gets none.
+  - If the names differ, a list that doesn't match is passed over with a warning, and one that can't be
+    read stops the command with exit code 2.
+  - If the archive can't be listed, or a file goes missing while it's being checked, the names may no
+    longer match. So such a list is reported in the words for names that differ, with no advice.
+  - A list that's too large for memory is one that can't be read.
+- Blank lines in a list don't count, wherever they are. A blank line has nothing but spaces, tabs and
+  carriage returns. Spaces within a name, or at its ends, count.
+- No name can control the terminal. In a report or a list, each byte of a control character, a line or
+  paragraph separator, a mark of text direction, a backslash or invalid UTF-8 is written as `\xNN`.
 - The page's date is in UTC.
