@@ -191,3 +191,40 @@ test "a file whose place a folder has taken is missing" with scenarios {
     ])
   })
 }
+
+// Runs a scene on a machine with the files 101.txt to 112.txt, and a page that was printed for
+// them.
+fn with_twelve_deeds(scene: fn()) {
+  scenarios.run(main, autostart: false, () => {
+    for number in 101..=112 { write_file(deed(number), "deed {number}\n") }
+    write_file("page.txt", page_of_twelve)
+    scene()
+  })
+}
+
+const page_of_twelve = """
+  001 onepage format 1 recorded 2027-01-08                               08b79420
+  002 files 12 names 58c9430b5e05ad2d                                    0ef072aa
+  003 tolerance 1 field 4 degree 1 groups 7                              bbc8d17e
+  004 91ee29cf18 76a9058916 cffb44d796 076d66c86f c0b690dcde b32dac3e1c  2227c395
+  005 6c1b9ddd39                                                         3d7c36d6
+  006 end seal 5b0361f5ef986851                                          ed61c8c3
+  """
+
+const check_with_list = "check deeds page.txt --list names.txt"
+
+// These lines of the right list for the twelve files.
+fn list_lines(first: Int, last: Int) -> Text {
+  var text = ""
+  for number in first..=last { text.add("{number} {100 + number}.txt\n") }
+  text
+}
+
+test "a list with blank lines still names a lost file" with scenarios {
+  with_twelve_deeds(() => {
+    write_file("names.txt", "\n{list_lines(1, 6)} \t \r\n{list_lines(7, 12)}\n")
+    remove_file(deed(107))
+    expect run_command(check_with_list)
+      == verdict(1, ["CHANGED: 1 of 12 files", "missing 7 107.txt"])
+  })
+}

@@ -3,6 +3,8 @@ import codec
 import sha256
 import ./archive { Name }
 
+const blank = ascii_set(" \t\r")
+
 // The page keeps this in place of the names.
 pub fn fingerprint(names: [Name]) -> u64 {
   spec message = names.flat_map(with_size)
@@ -33,10 +35,12 @@ pub fn print(names: [Name]) -> Text {
   text
 }
 
-// Reads what `print` wrote. Only the page's fingerprint can say whether the list is the right one.
+// Reads what `print` wrote, passing over blank lines. Only the page's fingerprint can say whether
+// the list is the right one.
 pub fn read(input: [u8]) -> List<Name>? {
   var names = List<Name>()
   for line in (try input.utf8()).lines() {
+    if line.skip(0, blank) == line.size { continue }
     (_, name) = line.cut(' ')
     names.push(try unescape(try name))
   }

@@ -22,6 +22,19 @@ test "so do names that look like escapes, or have spaces at their ends" {
   expect read(print(names)) == names
 }
 
+test "blank lines don't count, wherever they are" (names: List<Name>) {
+  gap = each("", " ", "\t", "\r", " \t \r")
+  expect read("{gap}\n" + print(names).replace("\n", "\n{gap}\n") + gap) == names
+}
+
+test "a name that's all spaces isn't a blank line" {
+  expect read("1  \n\n2   \r\n") == names_of([" ", "  "])
+}
+
+test "nor is a line with any other kind of space" {
+  expect read(each("\u{b}", "\u{c}", "\u{a0}", "\u{200b}") + "\n1 a\n") is none
+}
+
 test "a broken line is refused" {
   expect read(each("1", `1 a\`, `1 \x4`, `1 \y41`, `1 \xzz`)) is none
 }
