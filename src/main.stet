@@ -44,6 +44,9 @@ table Outcome  | exit_code: u8 {
   bad_page     | 4
 }
 
+// What came of reading `--list`. Only a good one can name a lost file.
+type Listed = not_given | good(List<Name>) | mismatched | unreadable(io.Error)
+
 fn main() -> u8 {
   claim never uses files except [files.read]
   claim never uses Stdout except [run, cli.read, cli.report]
@@ -241,7 +244,8 @@ fn run(command: Command) -> Outcome {
         return :bad_page
       }
 
-      check(io.Folder.open_to_read(folder.path()), recorded, options.list?.path())
+      listed = read_list(recorded, options.list?.path())
+      check(io.Folder.open_to_read(folder.path()), recorded, listed)
     }
   }
 }
@@ -278,20 +282,39 @@ fn list(folder: io.Folder) -> Outcome {
   :success
 }
 
-fn check(folder: io.Folder, recorded: Page, list_file: Path?) -> Outcome {
+fn check(folder: io.Folder, recorded: Page, listed: Listed) -> Outcome {
   present = archive.list_names(folder)
-  if recorded.is_for(present) { return compare(folder, recorded, present, []) }
+  if recorded.is_for(present) {
+    advise_new_list(listed)
+    return compare(folder, recorded, present, [])
+  }
 
-  if list_file is some(path) {
-    if roster.read(io.read(path)) is some(listed) and recorded.is_for(listed) {
-      return compare(folder, recorded, listed, roster.additions(listed, present))
-    }
-
-    warn("the list doesn't match the page, so it wasn't used")
+  match listed {
+    :good(names) => return compare(folder, recorded, names, roster.additions(names, present))
+    :unreadable(e) => fail e
+    :mismatched => warn("the list doesn't match the page, so it wasn't used")
+    :not_given => {}
   }
 
   io.write_stdout(report.different_names(recorded, present.size))
   :inconclusive
+}
+
+fn read_list(recorded: Page, list_file: Path?) -> Listed {
+  path = list_file else return :not_given
+  listed = roster.read(io.read(path)) catch e { return :unreadable(e) }
+  if listed is some(names) and recorded.is_for(names) { :good(names) } else { :mismatched }
+}
+
+// This is only for names that match the page. Once they differ, a new list would replace the only
+// record of the old ones.
+fn advise_new_list(listed: Listed) {
+  advice = "make a new one with `onepage list` while the names still match"
+  match listed {
+    :mismatched => warn("the list doesn't match the page; {advice}")
+    :unreadable(e) => warn("can't read the list {e.unquoted()}; {advice}")
+    :good(_) | :not_given => {}
+  }
 }
 
 fn compare(folder: io.Folder, recorded: Page, names: [Name], added: [Name]) -> Outcome {

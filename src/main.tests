@@ -228,3 +228,91 @@ test "a list with blank lines still names a lost file" with scenarios {
       == verdict(1, ["CHANGED: 1 of 12 files", "missing 7 107.txt"])
   })
 }
+
+const advice = "make a new one with `onepage list` while the names still match"
+
+test "a list that's cut short is reported while the archive is intact" with scenarios {
+  with_twelve_deeds(() => {
+    write_file("names.txt", list_lines(1, each(0, 6, 11)))
+    expect run_command(check_with_list) == CommandResult {
+      stdout: "INTACT: no change in 12 files\n",
+      stderr: "onepage: the list doesn't match the page; {advice}\n",
+    }
+  })
+}
+
+test "a lost list is reported beside a changed file" with scenarios {
+  with_twelve_deeds(() => {
+    write_file(deed(104), "oops\n")
+    name = each("names.txt", "./old lists/../names.txt")
+    expect run_command("check deeds page.txt --list '{name}'") == CommandResult {
+      ..verdict(1, ["CHANGED: 1 of 12 files", "changed 4 104.txt"]),
+      stderr: "onepage: can't read the list {name}: no such file or folder; {advice}\n",
+    }
+  })
+}
+
+test "a lost list stops the check once the names differ, with no advice" with scenarios {
+  with_twelve_deeds(() => {
+    if each(true, false) { remove_file(deed(107)) } else { write_file(deed(113), "") }
+    expect run_command(check_with_list) == refusal(2, "names.txt: no such file or folder")
+  })
+}
+
+// Puts each kind of list at names.txt in turn, and returns what's wrong with it.
+fn each_list() -> Str? {
+  right = list_lines(1, 12)
+  match each(0..5) {
+    0 => {
+      write_file("names.txt", each(right, right.replace("\n", "\r\n\r\n"), "\u{feff}{right}"))
+      none
+    }
+    1 => {
+      write_file(
+        "names.txt",
+        each(
+          right + "13 113.txt\n",
+          right.replace("107.txt", "107.txt "),
+          right.replace("107.txt", `107\`),
+          list_lines(7, 12) + list_lines(1, 6),
+        ),
+      )
+      "the list doesn't match the page"
+    }
+    2 => {
+      write_file("names.txt", concat([right, [0xff]]))
+      "the list doesn't match the page"
+    }
+    3 => {
+      write_file("names.txt/inner", right)
+      "can't read the list names.txt: it's a folder"
+    }
+    else => {
+      write_file("names.txt", right)
+      main_host().edit_disk((edit disk) => disk.denied.push("names.txt"))
+      "can't read the list names.txt: access is denied"
+    }
+  }
+}
+
+test "while the names match, no list changes the report or the exit code" with scenarios {
+  with_twelve_deeds(() => {
+    for number in 1..=each(0, 1, 2) { write_file(deed(100 + number), "oops") }
+    if each(true, false) {
+      main_host().edit_disk((edit disk) => disk.denied.push(deed(112)))
+    }
+
+    stderr: Text = if each_list() is some(problem) { "onepage: {problem}; {advice}\n" } else { "" }
+    expect run_command(check_with_list)
+      == CommandResult { ..run_command("check deeds page.txt"), stderr }
+  })
+}
+
+test "a bad page comes before any list" with scenarios {
+  with_twelve_deeds(() => {
+    _ = each_list()
+    write_file("page.txt", page_of_twelve.replace("files 12", "files 21"))
+    expect run_command(check_with_list)
+      == verdict(4, ["BAD PAGE: line 2 of the input fails its check"])
+  })
+}
