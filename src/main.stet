@@ -244,8 +244,7 @@ fn run(command: Command) -> Outcome {
         return :bad_page
       }
 
-      listed = read_list(recorded, options.list?.path())
-      check(io.Folder.open_to_read(folder.path()), recorded, listed)
+      check(folder.path(), recorded, read_list(recorded, options.list?.path()))
     }
   }
 }
@@ -282,28 +281,46 @@ fn list(folder: io.Folder) -> Outcome {
   :success
 }
 
-fn check(folder: io.Folder, recorded: Page, listed: Listed) -> Outcome {
-  present = archive.list_names(folder)
+fn check(path: Path, recorded: Page, listed: Listed) -> Outcome {
+  (folder, present) = open_archive(path) catch e {
+    warn_of_list(listed)
+    fail e
+  }
+
   if recorded.is_for(present) {
     advise_new_list(listed)
     return compare(folder, recorded, present, [])
   }
 
   match listed {
-    :good(names) => return compare(folder, recorded, names, roster.additions(names, present))
+    :good(names) => compare(folder, recorded, names, roster.additions(names, present))
     :unreadable(e) => fail e
-    :mismatched => warn("the list doesn't match the page, so it wasn't used")
-    :not_given => {}
+    :mismatched | :not_given => {
+      warn_of_list(listed)
+      io.write_stdout(report.different_names(recorded, present.size))
+      :inconclusive
+    }
   }
+}
 
-  io.write_stdout(report.different_names(recorded, present.size))
-  :inconclusive
+fn open_archive(path: Path) -> (io.Folder, List<Name>) {
+  folder = io.Folder.open_to_read(path)
+  names = archive.list_names(folder)
+  (folder, names)
 }
 
 fn read_list(recorded: Page, list_file: Path?) -> Listed {
   path = list_file else return :not_given
   listed = roster.read(io.read(path)) catch e { return :unreadable(e) }
   if listed is some(names) and recorded.is_for(names) { :good(names) } else { :mismatched }
+}
+
+fn warn_of_list(listed: Listed) {
+  match listed {
+    :mismatched => warn("the list doesn't match the page, so it wasn't used")
+    :unreadable(e) => warn(e.unquoted())
+    :good(_) | :not_given => {}
+  }
 }
 
 // This is only for names that match the page. Once they differ, a new list would replace the only

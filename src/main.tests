@@ -316,3 +316,27 @@ test "a bad page comes before any list" with scenarios {
       == verdict(4, ["BAD PAGE: line 2 of the input fails its check"])
   })
 }
+
+test "a bad list is reported with no advice if the archive can't be listed" with scenarios {
+  with_twelve_deeds(() => {
+    write_file("deeds/locked/a", "")
+    main_host().edit_disk((edit disk) => disk.denied.push("deeds/locked"))
+    without_list = "check {each("deeds", "nowhere")} page.txt"
+    stopped = run_command(without_list)
+    expect stopped.exit_code == 2
+
+    expect run_command("{without_list} --list names.txt") == CommandResult {
+      ..stopped,
+      stderr: "onepage: names.txt: no such file or folder\n" + stopped.stderr,
+    }
+
+    write_file("names.txt", list_lines(1, 6))
+    expect run_command("{without_list} --list names.txt") == CommandResult {
+      ..stopped,
+      stderr: "onepage: the list doesn't match the page, so it wasn't used\n" + stopped.stderr,
+    }
+
+    write_file("names.txt", list_lines(1, 12))
+    expect run_command("{without_list} --list names.txt") == stopped
+  })
+}
