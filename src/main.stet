@@ -288,12 +288,18 @@ fn check(path: Path, recorded: Page, listed: Listed) -> Outcome {
   }
 
   if recorded.is_for(present) {
-    advise_new_list(listed)
-    return compare(folder, recorded, present, [])
+    readings = archive.read_all(folder, present)
+
+    // That may have taken hours, and the names no longer match if a file was lost meanwhile.
+    if readings.has(:unread(:missing)) { warn_of_list(listed) } else { advise_new_list(listed) }
+    return compare(recorded, present, readings, [])
   }
 
   match listed {
-    :good(names) => compare(folder, recorded, names, roster.additions(names, present))
+    :good(names) => {
+      added = roster.additions(names, present)
+      compare(recorded, names, archive.read_all(folder, names), added)
+    }
     :unreadable(e) => fail e
     :mismatched | :not_given => {
       warn_of_list(listed)
@@ -334,8 +340,7 @@ fn advise_new_list(listed: Listed) {
   }
 }
 
-fn compare(folder: io.Folder, recorded: Page, names: [Name], added: [Name]) -> Outcome {
-  readings = archive.read_all(folder, names)
+fn compare(recorded: Page, names: [Name], readings: [Reading], added: [Name]) -> Outcome {
   digests = readings.map(reading => reading.digest_or_none())
   found = diagnosis.diagnose(Design.new(recorded.shape), recorded.sums, digests)
   io.write_stdout(report.findings(recorded, found, names, readings, added))

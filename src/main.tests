@@ -1,5 +1,7 @@
 // These tests run the real main on a simulated machine.
-import server/scenarios { CommandResult, main_host, remove_file, run_command, write_file }
+import server/scenarios {
+  CommandResult, main_host, remove_file, run_command, start_command, wait, write_file,
+}
 
 // Runs a scene on a machine whose folder `deeds` has the files 001.txt to 100.txt.
 fn with_archive(scene: fn()) {
@@ -338,5 +340,19 @@ test "a bad list is reported with no advice if the archive can't be listed" with
 
     write_file("names.txt", list_lines(1, 12))
     expect run_command("{without_list} --list names.txt") == stopped
+  })
+}
+
+test "a new list isn't advised if a file is lost during the check" with scenarios {
+  with_twelve_deeds(() => {
+    write_file("names.txt", list_lines(1, 6))
+    expect main_host().edit_disk((edit disk) => disk.stall(deed(107)))
+    running = start_command(check_with_list)
+    wait(1s)
+    remove_file(deed(107))
+    _ = main_host().edit_disk((edit disk) => disk.stall(none))
+    expect running.wait_for_exit(1m) == 1
+    expect running.stdout() == "CHANGED: 1 of 12 files\nmissing 7 107.txt\n"
+    expect running.stderr() == "onepage: the list doesn't match the page, so it wasn't used\n"
   })
 }
