@@ -1,6 +1,7 @@
 // The command line. Pages and reports go to standard output, and no file is ever written.
 import cli
 import io
+import tasks
 import time
 import ./archive { Name, Reading }
 import ./design { Design }
@@ -44,8 +45,8 @@ table Outcome  | exit_code: u8 {
   bad_page     | 4
 }
 
-// What came of reading `--list`. Only a good one can name a lost file.
-type Listed = not_given | good(List<Name>) | mismatched | unreadable(io.Error)
+// Why a list couldn't name a lost file.
+type ListFault = mismatched | unreadable(io.Error)
 
 fn main() -> u8 {
   claim never uses files except [files.read]
@@ -244,7 +245,7 @@ fn run(command: Command) -> Outcome {
         return :bad_page
       }
 
-      check(folder.path(), recorded, read_list(recorded, options.list?.path()))
+      check(folder.path(), recorded, options.list?.path())
     }
   }
 }
@@ -281,32 +282,34 @@ fn list(folder: io.Folder) -> Outcome {
   :success
 }
 
-fn check(path: Path, recorded: Page, listed: Listed) -> Outcome {
-  (folder, present) = open_archive(path) catch e {
-    warn_of_list(listed)
+fn check(archive_path: Path, recorded: Page, list_file: Path?) -> Outcome {
+  (folder, present) = open_archive(archive_path) catch e {
+    if test_list(recorded, list_file) is some(fault) { warn_of_list(fault) }
     fail e
   }
 
   if recorded.is_for(present) {
+    list_fault = test_list(recorded, list_file)
     readings = archive.read_all(folder, present)
+    if list_fault is some(fault) {
+      // Reading may take hours, and the names no longer match if a file was lost meanwhile.
+      if readings.has(:unread(:missing)) { warn_of_list(fault) } else { advise_new_list(fault) }
+    }
 
-    // That may have taken hours, and the names no longer match if a file was lost meanwhile.
-    if readings.has(:unread(:missing)) { warn_of_list(listed) } else { advise_new_list(listed) }
     return compare(recorded, present, readings, [])
   }
 
-  match listed {
-    :good(names) => {
-      added = roster.additions(names, present)
-      compare(recorded, names, archive.read_all(folder, names), added)
+  if list_file is some(path) {
+    if within_memory(path, () => read_list(recorded, path)) is some(listed) {
+      added = roster.additions(listed, present)
+      return compare(recorded, listed, archive.read_all(folder, listed), added)
     }
-    :unreadable(e) => fail e
-    :mismatched | :not_given => {
-      warn_of_list(listed)
-      io.write_stdout(report.different_names(recorded, present.size))
-      :inconclusive
-    }
+
+    warn_of_list(:mismatched)
   }
+
+  io.write_stdout(report.different_names(recorded, present.size))
+  :inconclusive
 }
 
 fn open_archive(path: Path) -> (io.Folder, List<Name>) {
@@ -315,28 +318,44 @@ fn open_archive(path: Path) -> (io.Folder, List<Name>) {
   (folder, names)
 }
 
-fn read_list(recorded: Page, list_file: Path?) -> Listed {
-  path = list_file else return :not_given
-  listed = roster.read(io.read(path)) catch e { return :unreadable(e) }
-  if listed is some(names) and recorded.is_for(names) { :good(names) } else { :mismatched }
+// Returns the list's names, if they're the page's.
+fn read_list(recorded: Page, path: Path) -> List<Name>? {
+  listed = try roster.read(io.read(path))
+  if recorded.is_for(listed) { listed } else { none }
 }
 
-fn warn_of_list(listed: Listed) {
-  match listed {
+// This keeps none of the list's names, so that they take no memory from the rest of the check.
+fn test_list(recorded: Page, list_file: Path?) -> ListFault? {
+  path = try list_file
+  is_good = within_memory(path, () => read_list(recorded, path) is not none) catch e {
+    return :unreadable(e)
+  }
+
+  if is_good { none } else { :mismatched }
+}
+
+// If a file is too large for memory, reading it fails, and doesn't end the program.
+fn within_memory<R: Copy + Owned>(path: Path, work: concurrent fn() -> R fails io.Error) -> R {
+  tasks.isolated(work) catch tasks.StopReport(stop) {
+    if stop.reason is not :memory { panic("reading a file was stopped: {stop}") }
+    fail io.error(path, :too_large)
+  }
+}
+
+fn warn_of_list(fault: ListFault) {
+  match fault {
     :mismatched => warn("the list doesn't match the page, so it wasn't used")
     :unreadable(e) => warn(e.unquoted())
-    :good(_) | :not_given => {}
   }
 }
 
 // This is only for names that match the page. Once they differ, a new list would replace the only
 // record of the old ones.
-fn advise_new_list(listed: Listed) {
+fn advise_new_list(fault: ListFault) {
   advice = "make a new one with `onepage list` while the names still match"
-  match listed {
+  match fault {
     :mismatched => warn("the list doesn't match the page; {advice}")
     :unreadable(e) => warn("can't read the list {e.unquoted()}; {advice}")
-    :good(_) | :not_given => {}
   }
 }
 

@@ -72,5 +72,16 @@ expect_exit 3 "$PROGRAM" check archive page
 expect_exit 1 "$PROGRAM" check archive page --list list
 expect_text out 'missing 103 odd\x0a\xff'
 
+# A list that's lost, a loop of links or too large for memory doesn't change a verdict.
+ln -s circle circle
+dd if=/dev/null of=huge bs=1048576 seek=1000 2> /dev/null
+for list in lost circle huge; do
+  expect_exit 0 env STET_MEMORY=200M "$PROGRAM" check copy page --list "$list"
+  echo 'INTACT: no change in 104 files' | diff - out
+  expect_text err "onepage: can't read the list $list: "
+  expect_exit 2 env STET_MEMORY=200M "$PROGRAM" check archive page --list "$list"
+  expect_text err "onepage: $list: "
+done
+
 expect_exit 0 "$PROGRAM" --help
 expect_text out usage
