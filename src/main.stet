@@ -56,6 +56,7 @@ fn main() -> u8 {
   claim before run(asked) { cli.read<Command>(_, _, _, _, _) returned asked }
   claim every run(_) returned outcome { result == outcome.exit_code }
   claim every run(_) failed _ { result == 2 }
+  claim after run(_) failed _ { io.print_error called }
   claim run called
     or cli.read<Command>(_, _, _, _, _) failed _
     or (result == 2 and (io.is_within returned true or io.is_within failed _))
@@ -124,6 +125,35 @@ fn run(command: Command) -> Outcome {
       and every roster.read(_) returned listed {
         not (listed is some(names) and used.has_names(names))
       }
+  }
+
+  // The list that was given is read whenever the page is good, and only then.
+  claim before io.read(path, _) {
+    page.read returned _ and command is :check(_, _, options) and options.list?.path() == path
+  }
+
+  // Unless it turns out to be the page's, the user is told so, however the run ends.
+  claim if command is :check(_, _, options) and options.list is not none {
+    page.read never returned _
+      or is_list_good()
+      or warn_of_list called
+      or advise_new_list called
+      or (fails and are_names_different() and is_list_unreadable())
+  }
+
+  // What's said of a list is so.
+  claim before warn_of_list(fault) { has_fault(fault) }
+  claim before advise_new_list(fault) { has_fault(fault) }
+
+  // A new list is only advised if the archive has the page's names, and none has gone since.
+  claim before advise_new_list(_) {
+    are_names_the_same()
+      and any archive.read_all(_, _) returned readings { not readings.has(:unread(:missing)) }
+  }
+
+  // If the archive has the page's names, the findings are made from those, and not from a list.
+  claim before report.findings(used, _, names, _, _) {
+    every archive.list_names(_) returned present { not used.has_names(present) or names == present }
   }
 
   // It reads the folder and the page that it was given.
@@ -219,13 +249,13 @@ fn run(command: Command) -> Outcome {
 
   claim before roster.print(names) { archive.list_names(_) returned names }
 
-  // A command fails exactly when its input can't be read, or its output can't be written.
+  // A command fails exactly when input that it needs can't be read, or its output can't be written.
   claim fails
     == (io.Folder.open_to_read failed _
       or archive.list_names failed _
       or io.reader_or_stdin failed _
       or io.Reader.read_all failed _
-      or io.read failed _
+      or (are_names_different() and is_list_unreadable())
       or io.write_stdout failed _)
 
   // There's one pass over the files' contents.
@@ -247,6 +277,31 @@ fn run(command: Command) -> Outcome {
 
       check(folder.path(), recorded, options.list?.path())
     }
+  }
+}
+
+spec fn are_names_the_same() -> Bool {
+  any page.read(_) returned recorded {
+    any archive.list_names(_) returned present { recorded.has_names(present) }
+  }
+}
+
+spec fn are_names_different() -> Bool { archive.list_names returned _ and not are_names_the_same() }
+
+spec fn is_list_good() -> Bool {
+  any page.read(_) returned recorded {
+    any roster.read(_) returned listed { listed is some(names) and recorded.has_names(names) }
+  }
+}
+
+spec fn is_list_unreadable() -> Bool {
+  io.read failed _ or any within_memory(_, _) failed e { e.reason is :too_large }
+}
+
+spec fn has_fault(fault: ListFault) -> Bool {
+  match fault {
+    :mismatched => roster.read returned _ and not is_list_good()
+    :unreadable(_) => is_list_unreadable()
   }
 }
 
@@ -343,6 +398,8 @@ fn within_memory<R: Copy + Owned>(path: Path, work: concurrent fn() -> R fails i
 }
 
 fn warn_of_list(fault: ListFault) {
+  claim io.print_error.calls.size == 1
+
   match fault {
     :mismatched => warn("the list doesn't match the page, so it wasn't used")
     :unreadable(e) => warn(e.unquoted())
@@ -352,6 +409,8 @@ fn warn_of_list(fault: ListFault) {
 // This is only for names that match the page. Once they differ, a new list would replace the only
 // record of the old ones.
 fn advise_new_list(fault: ListFault) {
+  claim io.print_error.calls.size == 1
+
   advice = "make a new one with `onepage list` while the names still match"
   match fault {
     :mismatched => warn("the list doesn't match the page; {advice}")

@@ -356,3 +356,15 @@ test "a new list isn't advised if a file is lost during the check" with scenario
     expect running.stderr() == "onepage: the list doesn't match the page, so it wasn't used\n"
   })
 }
+
+test "once the names differ, a bad list is reported and a new one isn't advised" with scenarios {
+  with_twelve_deeds(() => {
+    if each(true, false) { remove_file(deed(107)) }
+    write_file(deed(113), "")
+    is_bad = each_list() is not none
+    found = run_command(check_with_list)
+    expect (found.exit_code == 1) == not is_bad
+    expect found.stderr.is_empty() == not is_bad
+    expect not found.stderr.contains("new")
+  })
+}
