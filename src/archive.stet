@@ -31,6 +31,16 @@ pub fn list_names(folder: io.Folder) -> List<Name> {
 
   var names = List<Name>()
   file_trees.walk_in(folder, entry => {
+    // No name, hidden or not, keeps a folder from being entered or a file from being counted.
+    claim if succeeds { result is :enter }
+    claim if entry.event is :found(kind) and kind is not :folder {
+      succeeds and names == old names + [entry.relative_path]
+    } else {
+      names == old names
+    }
+
+    claim fails == (entry.event is :failed(_))
+
     match entry.event {
       :found(:folder) | :leaving(_) => {}
       :found(_) => names.push(entry.relative_path)

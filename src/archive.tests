@@ -14,6 +14,36 @@ test "files are numbered in the byte order of their whole paths" {
   expect names.map(name => name.utf8_lossy()) == [".hidden", "B", "a.txt", "a/z", "b"]
 }
 
+// Names that other tools pass over.
+const often_ignored: List<Text> = [
+  ".old",
+  ".git",
+  "...",
+  ".DS_Store",
+  "Thumbs.db",
+  "lost+found",
+  "node_modules",
+  "__MACOSX",
+  "_a",
+  "a~",
+  "~$a",
+  "#a#",
+  "a.tmp",
+  "a.bak",
+  "-",
+  " ",
+  "\u{e9}",
+  "a\nb",
+]
+
+test "no name keeps a file or a folder from counting, at any depth" {
+  name = each(often_ignored)
+  above = "box/".repeat(each(0, 1, 70))
+  paths = ["{above}{name}/{name}/{name}", "{above}{name}/deed", "{above}z/{name}"].sorted()
+  for path in paths { Fs.files["archive/{path}"] = [] }
+  expect list_names(io.Folder.open_to_read("archive")).map(found => found.utf8_lossy()) == paths
+}
+
 // The digests in this file come from Python's hashlib.
 test "equal files have different digests" {
   for name in ["a", "b"] { Fs.files["archive/{name}"] = "same".bytes }

@@ -368,3 +368,24 @@ test "once the names differ, a bad list is reported and a new one isn't advised"
     expect not found.stderr.contains("new")
   })
 }
+
+test "a change in a hidden folder is found" with scenarios {
+  scenarios.run(main, autostart: false, () => {
+    write_file("deeds/.old/1998.txt", "ledgar\n")
+    write_file("deeds/.old/.keep/1997.txt", "older\n")
+    write_file("deeds/box/.drafts/a.txt", "draft\n")
+    write_file("deeds/box/b.txt", "deed\n")
+    write_file(
+      "page.txt",
+      """
+        001 onepage format 1 recorded 2027-01-08                               08b79420
+        002 files 4 names f3524c2757f05cd4                                     520e03fe
+        003 tolerance 1 field 2 degree 0 groups 4                              50dfe0e9
+        004 cfa4485502 15276cb502 ba692c8b40 53f544ea38                        217e3c26
+        005 end seal c9e9562397b5221b                                          9ceeb295
+        """,
+    )
+    expect run_command("check deeds page.txt")
+      == verdict(1, ["CHANGED: 1 of 4 files", "changed 2 .old/1998.txt"])
+  })
+}
