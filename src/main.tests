@@ -389,3 +389,36 @@ test "a change in a hidden folder is found" with scenarios {
       == verdict(1, ["CHANGED: 1 of 4 files", "changed 2 .old/1998.txt"])
   })
 }
+
+test "list escapes names that could control a terminal" with scenarios {
+  scenarios.run(main, autostart: false, () => {
+    for name in ["a\u{1b}[2Jb", "c\u{202e}d", "t\tu"] { write_file("deeds/{name}", "x") }
+    expect run_command("list deeds") == verdict(0, [`1 a\x1b[2Jb`, `2 c\xe2\x80\xaed`, `3 t\x09u`])
+  })
+}
+
+test "so does every line of a report, and every message" with scenarios {
+  odd = "\u{1b}[8m\t\u{202e}"
+  shown = `\x1b[8m\x09\xe2\x80\xae`
+  scenarios.run(main, autostart: false, () => {
+    for letter in ["a", "b", "c"] { write_file("deeds/{letter}{odd}", "deed") }
+    tolerance = each(1, 3)
+    write_file("page.txt", run_command("record deeds -t {tolerance}").stdout)
+    write_file("names.txt", run_command("list deeds").stdout)
+    write_file("deeds/a{odd}", "oops")
+    remove_file("deeds/b{odd}")
+    main_host().edit_disk((edit disk) => disk.denied.push("deeds/c{odd}"))
+    write_file("deeds/d{odd}/e", "")
+    expect run_command(check_with_list).stdout.lines()[1..] == [
+      "{if tolerance == 3 { "changed" } else { "suspect" }} 1 a{shown}",
+      "missing 2 b{shown}",
+      "unreadable 3 c{shown} (access is denied)",
+      "added d{shown}/e",
+    ]
+    expect run_command("record deeds") == refusal(2, "can't read c{shown}: access is denied")
+
+    main_host().edit_disk((edit disk) => disk.denied.push("deeds/d{odd}"))
+    expect run_command("list deeds")
+      == refusal(2, `deeds/d\u{1b}[8m\u{9}\u{202e}: access is denied`)
+  })
+}

@@ -69,6 +69,9 @@ pub fn escape(name: [u8]) -> Text {
   // No name can add a line to a report or a list.
   claim not result.has('\n')
 
+  // Nor can it control the terminal that shows one.
+  claim every point in utf8_chars(result) { not controls_terminal(point) }
+
   var text = "", at = 0
   while at < name.size {
     if name.decode_char(at) is some((char, size))
@@ -83,6 +86,13 @@ pub fn escape(name: [u8]) -> Text {
   }
 
   text
+}
+
+// This is written out from Unicode's tables, so that it doesn't depend on `is_unsafe_to_print`.
+spec fn controls_terminal(point: Int) -> Bool {
+  point is 0..=0x1f | 0x7f..=0x9f  // control characters
+    or point is 0x2028 | 0x2029  // line and paragraph separators
+    or point is 0x61c | 0x200e | 0x200f | 0x202a..=0x202e | 0x2066..=0x2069  // text direction
 }
 
 fn unescape(text: [u8]) -> Name? {
