@@ -28,7 +28,7 @@
 - An unreadable file makes the result inconclusive. Within the tolerance, the files that did change are
   still called "changed" beside it.
 - A group that fails though all its files were cleared also makes the result inconclusive.
-- Every miscopied line of a page is reported in one run.
+- Every line of a page that fails its check is reported in one run.
 - A `--list` is read and tested on every run whose page is good. It isn't read after a bad page.
   - If the archive's names match the page, a list that doesn't match or can't be read gets one line on
     standard error, which advises making a new one. A good list gets none.

@@ -41,6 +41,13 @@ pub spec fn all_pass(input: [u8]) -> Bool {
   every row in rows(input) { passes(row) }
 }
 
+// The positions of the lines that fail their checks, counting from 1 and counting blank lines.
+pub spec fn failing(typed: [[u8]]) -> [Int] {
+  last = typed.last() else return []
+  earlier = failing(typed[..typed.size - 1])
+  if as_row(last).size == 0 or passes(as_row(last)) { earlier } else { earlier + [typed.size] }
+}
+
 // Whether the input is these texts, numbered from 001, and every line passes its check.
 pub spec fn spells(input: [u8], texts: [[u8]]) -> Bool {
   rows(input).size == texts.size
@@ -112,6 +119,7 @@ pub fn read(input: [u8]) -> List<List<u8>> fails Damage {
 
   claim (fails :failed_checks(_)) == not all_pass(input)
   claim never fails :failed_checks([])
+  claim if fails :failed_checks(positions) { positions == failing(input.parts('\n')) }
 
   without_numbers(without_checks(input))
 }
@@ -119,6 +127,7 @@ pub fn read(input: [u8]) -> List<List<u8>> fails Damage {
 fn without_checks(input: [u8]) -> List<List<u8>> fails Damage {
   claim succeeds == all_pass(input)
   claim if fails { fails :failed_checks(_) and not fails :failed_checks([]) }
+  claim if fails :failed_checks(positions) { positions == failing(input.parts('\n')) }
   claim if succeeds { are_checked(result, rows(input)) }
 
   var passed = List<List<u8>>(), failed = List<Size>()
@@ -127,6 +136,7 @@ fn without_checks(input: [u8]) -> List<List<u8>> fails Damage {
     spec seen = typed[..index].map(as_row).filter(row => row.size > 0)
 
     invariant failed.is_empty() == every row in seen { passes(row) }
+    invariant failed == failing(typed[..index])
     invariant if failed.is_empty() { are_checked(passed, seen) }
 
     row = tidy(line)

@@ -206,6 +206,15 @@ fn run(command: Command) -> Outcome {
   claim before archive.list_names(_) { page.read never failed _ }
   claim before io.Folder.open_to_read(_) { command is not :check(_, _, _) or page.read returned _ }
 
+  // All the damage that was found is printed.
+  claim after page.read(_) failed e {
+    if succeeds and e is lines.Damage(damage) {
+      any report.damaged_lines(given) returned text {
+        given == damage and io.printed() == text.bytes
+      }
+    }
+  }
+
   // `record` prints the page for the names that it listed and the digests that it read, with the
   // smallest design for the tolerance. Or else it prints nothing.
   claim if succeeds and command is :record(_, options) {

@@ -422,3 +422,29 @@ test "so does every line of a report, and every message" with scenarios {
       == refusal(2, `deeds/d\u{1b}[8m\u{9}\u{202e}: access is denied`)
   })
 }
+
+test "two miscopied lines are reported in one run, and a lost list isn't" with scenarios {
+  with_twelve_deeds(() => {
+    write_file("page.txt", page_of_twelve.replace("files 12", "files 21").replace("91ee", "01ee"))
+    expect run_command(check_with_list) == verdict(4, [
+      "BAD PAGE: line 2 of the input fails its check",
+      "BAD PAGE: line 4 of the input fails its check",
+    ])
+  })
+}
+
+test "so are any number of them" (slips: List<Bool>) with scenarios {
+  if not slips.has(true) { return }
+  var typed = "", expected = List<Text>()
+  for index, is_slip in slips {
+    line = page_of_twelve.lines()[index % 6]
+    typed.add(if is_slip { "1{line}\n" } else { "{line}\n" })
+    if is_slip {
+      expected.push("BAD PAGE: line {index + 1} of the input fails its check")
+    }
+  }
+
+  with_twelve_deeds(() => {
+    expect run_command("check deeds -", input: typed) == verdict(4, expected)
+  })
+}

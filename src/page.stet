@@ -103,6 +103,10 @@ pub fn read(input: [u8]) -> Page fails lines.Damage | Flaw {
   }
 
   claim never fails lines.Damage.failed_checks([])
+  claim (fails lines.Damage.failed_checks(_)) == not lines.all_pass(input)
+  claim if fails lines.Damage.failed_checks(positions) {
+    positions == lines.failing(input.parts('\n'))
+  }
 
   from_texts(lines.read(input))
 }

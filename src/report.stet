@@ -137,6 +137,11 @@ pub fn different_names(recorded: Page, count: Size) -> Text {
 
 pub fn damaged_lines(damage: lines.Damage) -> Text {
   claim damage is :failed_checks([]) or result.starts_with("BAD PAGE: ")
+  claim if damage is :failed_checks(positions) {
+    result == positions.flat_map(position => {
+      "BAD PAGE: line ".bytes + signed_decimal(position) + " of the input fails its check\n"
+    })
+  }
 
   match damage {
     :failed_checks(positions) =>
