@@ -1,5 +1,6 @@
 // The command line. Pages and reports go to standard output, and no file is ever written.
 import cli
+import cores
 import io
 import tasks
 import time
@@ -90,7 +91,7 @@ fn run_if_safe(command: Command) -> Outcome {
 fn run(command: Command) -> Outcome {
   // No file is blamed except from a page that passed its checks, and under that page's names.
   claim before report.findings(used, _, _, _, _) { page.read returned used }
-  claim before report.findings(used, _, names, _, _) { Page.is_for(used, names) returned true }
+  claim before report.findings(used, _, names, _, _) { used.has_names(names) }
 
   // The diagnosis is made from that page's sums, and from what was read under those names.
   claim before report.findings(used, found, names, readings, _) {
@@ -116,14 +117,14 @@ fn run(command: Command) -> Outcome {
   claim if succeeds and command is :check(_, _, options) {
     report.findings called
       or page.read failed _
-      or (report.different_names called and (options.list is none or roster.read called))
+      or (report.different_names called and (options.list is none or io.read returned _))
   }
 
   claim before report.different_names(used, _) {
     page.read returned used
       and (any archive.list_names(_) returned present { not used.has_names(present) })
-      and every roster.read(_) returned listed {
-        not (listed is some(names) and used.has_names(names))
+      and every io.read(_, _) returned typed {
+        not (roster.read(typed) is some(names) and used.has_names(names))
       }
   }
 
@@ -299,17 +300,19 @@ spec fn are_names_different() -> Bool { archive.list_names returned _ and not ar
 
 spec fn is_list_good() -> Bool {
   any page.read(_) returned recorded {
-    any roster.read(_) returned listed { listed is some(names) and recorded.has_names(names) }
+    any io.read(_, _) returned typed {
+      roster.read(typed) is some(names) and recorded.has_names(names)
+    }
   }
 }
 
 spec fn is_list_unreadable() -> Bool {
-  io.read failed _ or any within_memory(_, _) failed e { e.reason is :too_large }
+  io.read failed _ or any read_list(_, _) failed e { e.reason is :too_large }
 }
 
 spec fn has_fault(fault: ListFault) -> Bool {
   match fault {
-    :mismatched => roster.read returned _ and not is_list_good()
+    :mismatched => io.read returned _ and not is_list_good()
     :unreadable(_) => is_list_unreadable()
   }
 }
@@ -364,7 +367,7 @@ fn check(archive_path: Path, recorded: Page, list_file: Path?) -> Outcome {
   }
 
   if list_file is some(path) {
-    if within_memory(path, () => read_list(recorded, path)) is some(listed) {
+    if read_list(path, typed => vouched_names(recorded, typed)) is some(listed) {
       added = roster.additions(listed, present)
       return compare(recorded, listed, archive.read_all(folder, listed), added)
     }
@@ -383,25 +386,29 @@ fn open_archive(path: Path) -> (io.Folder, List<Name>) {
 }
 
 // Returns the list's names, if they're the page's.
-fn read_list(recorded: Page, path: Path) -> List<Name>? {
-  listed = try roster.read(io.read(path))
+fn vouched_names(recorded: Page, typed: [u8]) -> List<Name>? {
+  listed = try roster.read(typed)
   if recorded.is_for(listed) { listed } else { none }
 }
 
 // This keeps none of the list's names, so that they take no memory from the rest of the check.
 fn test_list(recorded: Page, list_file: Path?) -> ListFault? {
   path = try list_file
-  is_good = within_memory(path, () => read_list(recorded, path) is not none) catch e {
+  is_good = read_list(path, typed => vouched_names(recorded, typed) is not none) catch e {
     return :unreadable(e)
   }
 
   if is_good { none } else { :mismatched }
 }
 
-// If a file is too large for memory, reading it fails, and doesn't end the program.
-fn within_memory<R: Copy + Owned>(path: Path, work: concurrent fn() -> R fails io.Error) -> R {
-  tasks.isolated(work) catch tasks.StopReport(stop) {
-    if stop.reason is not :memory { panic("reading a file was stopped: {stop}") }
+// Returns what `parse` makes of a list. If that takes too much memory, it fails, and doesn't end
+// the program.
+fn read_list<R: Copy + Owned>(path: Path, parse: pure fn([u8]) -> R) -> R {
+  tasks.isolated(() => {
+    // A task mustn't hold its core for long. Unlike `cores.compute`, a map has a provable result.
+    cores.map([io.read(path)], typed => parse(typed))[0]
+  }) catch tasks.StopReport(stop) {
+    if stop.reason is not :memory { panic("reading the list was stopped: {stop}") }
     fail io.error(path, :too_large)
   }
 }

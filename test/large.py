@@ -23,13 +23,14 @@ def bytes_read():
     return int(counts.read_text().split()[1]) if counts.exists() else None
 
 
-def run(exit_code, *arguments):
+def run(exit_code, *arguments, message=""):
     before = bytes_read()
     done = subprocess.run([os.environ["PROGRAM"], *arguments], capture_output=True, text=True)
-    assert (done.returncode, done.stderr) == (exit_code, ""), done
+    assert (done.returncode, done.stderr) == (exit_code, message), done
     if before is not None:
         # Each file is read once. The margin is for the page, and for starting the program.
-        excess = bytes_read() - before - archive_size
+        list_size = os.path.getsize("list") if "--list" in arguments else 0
+        excess = bytes_read() - before - archive_size - list_size
         assert 0 <= excess < 100_000, excess
     return done.stdout.splitlines()
 
@@ -48,7 +49,18 @@ page = run(0, "record", "archive", "--tolerance", str(TOLERANCE))
 entries = {name(file).encode(): b"f" + contents(file) for file in range(FILES)}
 assert page == model.page(entries, page[0].split()[5], TOLERANCE, PRIME, DEGREE), page
 Path("page").write_text("\n".join(page))
-assert run(0, "check", "archive", "page") == ["INTACT: no change in 100,000 files"]
+intact = ["INTACT: no change in 100,000 files"]
+assert run(0, "check", "archive", "page") == intact
+
+listed = [f"{file + 1} {name(file)}\n" for file in range(FILES)]
+Path("list").write_text("\n".join(listed))
+assert run(0, "check", "archive", "page", "--list", "list") == intact
+Path("list").write_text("".join(listed[:-1]))
+warning = (
+    "onepage: the list doesn't match the page;"
+    " make a new one with `onepage list` while the names still match\n"
+)
+assert run(0, "check", "archive", "page", "--list", "list", message=warning) == intact
 
 flip_last_bit(7)
 flip_last_bit(99_999)
