@@ -36,7 +36,7 @@
     read stops the command with exit code 2.
   - If the archive can't be listed, or a file goes missing while it's being checked, the names may no
     longer match. So such a list is reported in the words for names that differ, with no advice.
-  - A list that's too large for memory is one that can't be read.
+  - A list that's too large for memory is one that can't be read. Stet's runtime logs the shortage first.
 - Blank lines in a list don't count, wherever they are. A blank line has nothing but spaces, tabs and
   carriage returns. Spaces within a name, or at its ends, count.
 - No name can control the terminal. In a report or a list, each byte of a control character, a line or
