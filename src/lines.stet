@@ -78,6 +78,7 @@ pub fn print(texts: [Text]) -> Text {
 
   var output = ""
   for index, text in texts {
+    // Each text so far has become its own row.
     invariant if every text in texts { is_tidy(text) } {
       rows(output).size == index
         and every done, row in rows(output) { is_line(row, done + 1, texts[done]) }
@@ -104,7 +105,6 @@ fn print_line(number: Size, text: Str) -> Text {
       and check.size == 8
       and check.bytes.parse_digits(16) == Int(crc.crc32_of(0, numbered))
     padding_is_ignored(numbered, check_column - 1 - numbered.char_count(), check)
-    prove as_row(line)[..numbered.size] == numbered and as_row(line)[numbered.size + 1..] == check
   }
 
   line
