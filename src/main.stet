@@ -128,7 +128,7 @@ fn run(command: Command) -> Outcome {
       }
   }
 
-  // The list that was given is read whenever the page is good, and only then.
+  // The list that's read is the one that was given, and only after a good page.
   claim before io.read(path, _) {
     page.read returned _ and command is :check(_, _, options) and options.list?.path() == path
   }
