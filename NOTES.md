@@ -1,8 +1,14 @@
 # Notes
 
+## Open questions
+- Should a ledger be able to say that a file was lost? If box3 is lost, and box4 is then really renamed
+  to box3, the ticket's fourth refusal calls that entry false. It's refused, as the ticket says. An
+  earlier line such as `moved box3 -> lost/box3` gets past that, and box3's files are then missing.
+
 ## Rules that must always hold
 1. No file's groups are all covered by the groups of as many other files as the tolerance allows.
-2. If no more files changed than the tolerance allows, an unchanged file is never blamed.
+2. If no more files changed than the tolerance allows, an unchanged file is never blamed, unless a
+   ledger's false move puts another file in its place.
 3. A changed file is never cleared, unless one of its groups' sums matches by chance.
 4. If more suspects remain than the tolerance allows, the list is marked inconclusive.
 5. A mistake in copying the page is never blamed on a file: each line's check is tested first.
@@ -13,6 +19,11 @@
 9. If the page is good, the user is always told when the list that they gave couldn't name a lost file.
 10. While the archive's names match the page, no list changes the report or the exit code.
 11. A new list is never advised once the names differ, since that would destroy the only record of them.
+12. Whatever a ledger says, it can't hide damage: INTACT means that each recorded file was matched by a
+    file of its own.
+13. With a true ledger, moves use none of the tolerance: the same files are blamed as if nothing had moved.
+
+With a ledger, the archive's names in these rules and those below are the traced names.
 
 ## Other rules
 - Files are numbered by the byte order of their paths.
@@ -21,7 +32,7 @@
 - `record` prints no page if the archive is empty, or if any file can't be read.
 - A page that needs more than one sheet is printed whole, with a warning.
 - Any command stops with exit code 2 if its standard output or error is redirected into the archive.
-  It reads no page or list then. Its message still goes to standard error, wherever that leads.
+  It reads no page, list or ledger then. Its message still goes to standard error, wherever that leads.
 - A folder that can't be listed stops any command, with exit code 2.
 - A file is also missing if a folder has taken its place, or a file or a link has taken its folder's.
 - In `check`, a missing or unreadable file counts toward the tolerance. An added one doesn't.
@@ -34,11 +45,28 @@
     standard error, which advises making a new one. A good list gets none.
   - If the names differ, a list that doesn't match is passed over with a warning, and one that can't be
     read stops the command with exit code 2.
-  - If the archive can't be listed, or a file goes missing while it's being checked, the names may no
-    longer match. So such a list is reported in the words for names that differ, with no advice.
+  - If the archive can't be listed, the ledger is refused, or a file goes missing while it's being
+    checked, the names may no longer match. So such a list is reported in the words for names that
+    differ, with no advice.
   - A list that's too large for memory is one that can't be read. Stet's runtime logs the shortage first.
-- Blank lines in a list don't count, wherever they are. A blank line has nothing but spaces, tabs and
-  carriage returns. Spaces within a name, or at its ends, count.
+- Blank lines in a list or a ledger don't count, wherever they are. A blank line has nothing but spaces,
+  tabs and carriage returns. Spaces within a name, or at its ends, count.
+- A ledger's line is malformed unless it's blank, begins with `#`, or is `added NAME` or
+  `moved OLD -> NEW`. One carriage return at its end is ignored. Messages count every line, from 1.
+  - So is an entry that isn't UTF-8, or comes after a byte-order mark. A comment may hold any bytes.
+  - So is a move without exactly one ` -> `. Two that share a space, as in `a -> -> b`, count as two.
+  - So is a name with a bad escape, or an empty, `.` or `..` part. Escapes are undone first, so `\x2f`
+    is a slash like any other. One final slash is ignored.
+- Each name in the archive is traced back through the ledger, from its last entry to its first.
+  - An entry that covers no file gets a warning, even if the run is then refused.
+  - Files that are set aside aren't read, can't clash, and aren't counted in a report that the names differ.
+  - A recorded file is only read from the file that traces to its name. If none does, it's missing.
+  - The report's last line counts a file as moved if it was found under another name, even if it changed
+    or can't be read. It doesn't count one that was moved back, is missing or was never recorded.
+- After a bad page, these stop a command with exit code 2, in this order, before any file is read: a
+  ledger that can't be read, malformed lines, an archive that can't be listed, two files that trace to one
+  name, and the first entry that a good list shows to be false. That last is only looked for if the traced
+  names differ from the page's.
 - No name can control the terminal. In a report or a list, each byte of a control character, a line or
   paragraph separator, a mark of text direction, a backslash or invalid UTF-8 is written as `\xNN`.
 - The page's date is in UTC.
