@@ -40,13 +40,15 @@ pub fn print(names: [Name]) -> Text {
 pub fn read(input: [u8]) -> List<Name>? {
   var names = List<Name>()
   for line in (try input.utf8()).lines() {
-    if line.skip(0, blank) == line.size { continue }
+    if is_blank(line) { continue }
     (_, name) = line.cut(' ')
     names.push(try unescape(try name))
   }
 
   names
 }
+
+pub fn is_blank(line: [u8]) -> Bool { line.skip(0, blank) == line.size }
 
 // People count files from 1.
 pub fn entry(file: Size, name: Name) -> Text {
@@ -95,7 +97,7 @@ spec fn controls_terminal(point: Int) -> Bool {
     or point is 0x61c | 0x200e | 0x200f | 0x202a..=0x202e | 0x2066..=0x2069  // text direction
 }
 
-fn unescape(text: [u8]) -> Name? {
+pub fn unescape(text: [u8]) -> Name? {
   var name = List<u8>(), rest = text
   while rest.find('\\') is some(at) {
     digits = try (try rest.slice(at + 1, at + 4)).strip_prefix("x")
