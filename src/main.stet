@@ -7,22 +7,25 @@ import time
 import ./archive { Name, Reading }
 import ./design { Design }
 import ./diagnosis
+import ./ledger
 import ./lines
 import ./page { Page }
 import ./report
 import ./roster
 import ./shape { Tolerance }
 import ./sums
+import ./survey { Clash, Survey }
+import ./tracing
 
 // Condenses an archive into a page of checksums, from which a few changed files can be named.
 type Command =
   | record(archive: cli.File, RecordOptions)                      // print the page for a folder
   | check(archive: cli.File, page: cli.FileOrDash, CheckOptions)  // compare it with its page
-  | list(archive: cli.File)                                       // print its numbered names
+  | list(archive: cli.File, ListOptions)                          // print its numbered names
 
 fn Command.folder(self) -> Path {
   match self {
-    :record(folder, _) | :check(folder, _, _) | :list(folder) => folder.path()
+    :record(folder, _) | :check(folder, _, _) | :list(folder, _) => folder.path()
   }
 }
 
@@ -34,8 +37,13 @@ data CheckOptions {
   list: cli.File?,  // what `list` printed, so that missing and added files can be named
 }
 
+data ListOptions {
+  ledger: cli.File?,  // what has been moved or added, so that the recorded names are printed
+}
+
 Command is cli.Cli
 CheckOptions is cli.Cli
+ListOptions is cli.Cli
 RecordOptions is cli.Cli { tolerance as "-t --tolerance" }
 
 table Outcome  | exit_code: u8 {
@@ -70,7 +78,17 @@ fn main() -> u8 {
 
   command = cli.read<Command>("onepage") catch e { return cli.report(e) }
   outcome = run_if_safe(command) catch e {
-    warn(e.unquoted())
+    match e {
+      io.Error(problem) => warn(problem.unquoted())
+      ledger.Malformed(malformed) => for line in malformed.lines {
+        warn_of_line(line, "is malformed")
+      }
+      Clash(clash) => warn(
+        "{roster.escape(clash.first)} and {roster.escape(clash.second)} both trace to"
+          + " {roster.escape(clash.origin)}"
+      )
+    }
+
     Outcome.couldnt_run
   }
 
@@ -253,16 +271,20 @@ fn run(command: Command) -> Outcome {
   }
 
   // `list` prints the archive's names.
-  claim if succeeds and command is :list(_) {
+  claim if succeeds and command is :list(_, _) {
     result.exit_code == 0 and any roster.print(_) returned text { io.printed() == text.bytes }
   }
 
-  claim before roster.print(names) { archive.list_names(_) returned names }
+  claim before roster.print(names) {
+    any open_archive(_, _) returned opened { names == opened.1.names }
+  }
 
   // A command fails exactly when input that it needs can't be read, or its output can't be written.
   claim fails
     == (io.Folder.open_to_read failed _
       or archive.list_names failed _
+      or read_ledger failed _
+      or Survey.with_ledger failed _
       or io.reader_or_stdin failed _
       or io.Reader.read_all failed _
       or (are_names_different() and is_list_unreadable())
@@ -273,7 +295,7 @@ fn run(command: Command) -> Outcome {
 
   match command {
     :record(folder, options) => record(io.Folder.open_to_read(folder.path()), options.tolerance)
-    :list(folder) => list(io.Folder.open_to_read(folder.path()))
+    :list(folder, options) => list(folder.path(), options.ledger?.path())
     :check(folder, page_file, options) => {
       typed = io.reader_or_stdin(page_file.path()).read_all()
       recorded = page.read(typed) catch e {
@@ -344,17 +366,19 @@ fn record(folder: io.Folder, tolerance: Tolerance) -> Outcome {
   :success
 }
 
-fn list(folder: io.Folder) -> Outcome {
-  io.write_stdout(roster.print(archive.list_names(folder)))
+fn list(archive_path: Path, ledger_file: Path?) -> Outcome {
+  (_, surveyed) = open_archive(archive_path, ledger_file)
+  io.write_stdout(roster.print(surveyed.names))
   :success
 }
 
 fn check(archive_path: Path, recorded: Page, list_file: Path?) -> Outcome {
-  (folder, present) = open_archive(archive_path) catch e {
+  (folder, surveyed) = open_archive(archive_path, none) catch e {
     if test_list(recorded, list_file) is some(fault) { warn_of_list(fault) }
     fail e
   }
 
+  present = surveyed.names
   if recorded.is_for(present) {
     list_fault = test_list(recorded, list_file)
     readings = archive.read_all(folder, present)
@@ -379,11 +403,19 @@ fn check(archive_path: Path, recorded: Page, list_file: Path?) -> Outcome {
   :inconclusive
 }
 
-fn open_archive(path: Path) -> (io.Folder, List<Name>) {
+fn open_archive(path: Path, ledger_file: Path?) -> (io.Folder, Survey) {
+  // The ledger comes first, since the walk may take minutes.
+  given = if ledger_file is some(file) { read_ledger(file) } else { none }
   folder = io.Folder.open_to_read(path)
-  names = archive.list_names(folder)
-  (folder, names)
+  present = archive.list_names(folder)
+  entries = given else return (folder, Survey.without_ledger(present))
+
+  traced = tracing.trace(entries, present)
+  for line in traced.idle_lines { warn_of_line(line, "covers no file") }
+  (folder, Survey.with_ledger(entries, present, traced.origins))
 }
+
+fn read_ledger(path: Path) -> List<ledger.Entry> { ledger.read(io.reader(path).read_all()) }
 
 // Returns the list's names, if they're the page's.
 fn vouched_names(recorded: Page, typed: [u8]) -> List<Name>? {
@@ -450,5 +482,7 @@ fn compare(recorded: Page, names: [Name], readings: [Reading], added: [Name]) ->
 fn stdout_path() -> Path { "/dev/stdout" }
 
 fn stderr_path() -> Path { "/dev/stderr" }
+
+fn warn_of_line(line: Int, problem: Str) { warn("ledger line {line} {problem}") }
 
 fn warn(message: Str) { io.print_error("onepage: {message}") }

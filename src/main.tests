@@ -448,3 +448,52 @@ test "so are any number of them" (slips: List<Bool>) with scenarios {
     expect run_command("check deeds -", input: typed) == verdict(4, expected)
   })
 }
+
+const list_with_ledger = "list deeds --ledger ledger.txt"
+
+test "list prints the traced names, numbered in their own order" with scenarios {
+  scenarios.run(main, autostart: false, () => {
+    for name in ["z/b.txt", "c.txt", "x -> y.txt", "Thumbs.db"] { write_file("deeds/{name}", "x") }
+    write_file("ledger.txt", "moved a -> z\nmoved b\\x09.txt -> x -\\x3e y.txt\nadded Thumbs.db\n")
+    expect run_command(list_with_ledger) == verdict(0, ["1 a/b.txt", `2 b\x09.txt`, "3 c.txt"])
+  })
+}
+
+test "an entry that covers no file only gets a warning" with scenarios {
+  with_twelve_deeds(() => {
+    write_file("ledger.txt", "added 10\n\nmoved 101.txt -> 101.txt\nmoved 102.txt -> box\n")
+    expect run_command(list_with_ledger) == CommandResult {
+      stdout: list_lines(1, 12),
+      stderr: "onepage: ledger line 1 covers no file\nonepage: ledger line 4 covers no file\n",
+    }
+  })
+}
+
+// Puts each kind of ledger that's refused at ledger.txt in turn, and returns the messages for it.
+fn each_refused_ledger() -> Text {
+  // A clash is only reported if nothing else is wrong.
+  write_file("deeds/copy\t", "deed 101\n")
+  clash = `moved 101.txt -> copy\x09`
+  match each(0..4) {
+    0 => "onepage: ledger.txt: no such file or folder\n"
+    1 => {
+      write_file("ledger.txt/inner", "")
+      "onepage: ledger.txt: it's a folder\n"
+    }
+    2 => {
+      write_file("ledger.txt", "# slips\nmoved box1 box01\nadded ../outside\n{clash}")
+      "onepage: ledger line 2 is malformed\nonepage: ledger line 3 is malformed\n"
+    }
+    else => {
+      write_file("ledger.txt", clash)
+      "onepage: 101.txt and copy\\x09 both trace to 101.txt\n"
+    }
+  }
+}
+
+test "list prints nothing if the ledger is refused" with scenarios {
+  with_twelve_deeds(() => {
+    stderr = each_refused_ledger()
+    expect run_command(list_with_ledger) == CommandResult { exit_code: 2, stderr }
+  })
+}
