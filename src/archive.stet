@@ -6,6 +6,7 @@ import io
 import sha256
 import system { FsError }
 import ./sums { Sum, sum_bits }
+import ./survey { Moves, place_of }
 
 const buffer_size = 128 * 1024
 const max_batch_size = 128
@@ -56,20 +57,23 @@ pub fn list_names(folder: io.Folder) -> List<Name> {
 
 // Reads the files on all cores. Batches spread the cost of handing out work over many small files,
 // and are smaller where there are few files, so that no core is left with all the large ones.
-pub fn read_all(folder: io.Folder, names: [Name]) -> List<Reading> {
-  claim if succeeds { result.size == names.size and are_read(names, 0, result) }
+pub fn read_all(folder: io.Folder, names: [Name], moves: Moves?) -> List<Reading> {
+  claim if succeeds {
+    result.size == names.size and are_read(names, moves, 0, result)
+  }
 
   batch_size = (names.size / (cores.count() * batches_per_core)).clamp(1, max_batch_size)
   starts = List.filled_by(names.size.ceil_div(batch_size), batch => batch * batch_size)
   batches = cores.map(
     starts,
-    start => read_batch(folder, names, start, min(start + batch_size, names.size)),
+    start => read_batch(folder, names, moves, start, min(start + batch_size, names.size)),
   )
-  prove every index, batch in batches { are_read(names, starts[index], batch) }
+  prove every index, batch in batches { are_read(names, moves, starts[index], batch) }
 
   var readings = List<Reading>()
   for index, batch in take batches {
-    invariant readings.size == min(index * batch_size, names.size) and are_read(names, 0, readings)
+    invariant readings.size == min(index * batch_size, names.size)
+      and are_read(names, moves, 0, readings)
 
     readings.append(batch)
   }
@@ -77,29 +81,42 @@ pub fn read_all(folder: io.Folder, names: [Name]) -> List<Reading> {
   readings
 }
 
-// Whether each reading is that of its own file, counting from `start`.
-spec fn are_read(names: [Name], start: Int, readings: [Reading]) -> Bool {
+// Whether each reading is that of its own file, counting from `start`. One with no place is
+// missing.
+spec fn are_read(names: [Name], moves: Moves?, start: Int, readings: [Reading]) -> Bool {
   every at, reading in readings {
-    any read_one(_, file, name, _) returned got {
-      file == start + at and names.get(file) == name and got == reading
+    names.get(start + at) is some(name) and match place_of(moves, name) {
+      some(place) => any read_one(_, file, asked, _) returned got {
+        file == start + at and asked == place and got == reading
+      }
+      none => reading == :unread(:missing)
     }
   }
 }
 
-fn read_batch(folder: io.Folder, names: [Name], start: Size, end: Size) -> List<Reading> {
+fn read_batch(
+  folder: io.Folder,
+  names: [Name],
+  moves: Moves?,
+  start: Size,
+  end: Size,
+) -> List<Reading> {
   claim if succeeds {
-    result.size == max(end - start, 0) and are_read(names, start, result)
+    result.size == max(end - start, 0) and are_read(names, moves, start, result)
   }
 
   var buffer = List.filled(buffer_size, u8(0)), readings = List<Reading>()
   for file in start..end {
-    readings.push(read_one(folder, file, names[file], edit buffer))
+    readings.push(match place_of(moves, names[file]) {
+      some(place) => read_one(folder, file, place, edit buffer)
+      none => :unread(:missing)
+    })
   }
 
   readings
 }
 
-fn read_one(folder: io.Folder, file: Size, name: Name, edit buffer: [u8]) -> Reading {
+fn read_one(folder: io.Folder, file: Size, name: [u8], edit buffer: [u8]) -> Reading {
   proved require buffer.size > 0
   spec path = system.decode_file_name(name)
 

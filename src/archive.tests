@@ -4,7 +4,7 @@ with Fs, Disk, FileInfo, FileControl = FakeDisk.new()
 
 fn readings() -> List<Reading> {
   folder = io.Folder.open_to_read("archive")
-  read_all(folder, list_names(folder))
+  read_all(folder, list_names(folder), none)
 }
 
 test "files are numbered in the byte order of their whole paths" {
@@ -70,7 +70,7 @@ test "batches keep the files in order" {
   folder = io.Folder.open_to_read("archive")
   names = list_names(folder)
   var buffer = [u8(0); 3]
-  expect read_all(folder, names)
+  expect read_all(folder, names, none)
     == List.filled_by(names.size, file => read_one(folder, file, names[file], edit buffer))
 }
 
@@ -92,7 +92,7 @@ test "a plain file that won't open isn't taken for a pipe or a device" {
   folder = io.Folder.open_to_read("archive")
   names = list_names(folder)
   Disk.open.answer_next(:failed(:not_file))
-  expect read_all(folder, names) == [:unread(:not_file)]
+  expect read_all(folder, names, none) == [:unread(:not_file)]
 }
 
 type Entry = nothing | file | link | pipe
@@ -126,7 +126,7 @@ test "every entry is found, and just those that are gone are missing" (before: T
 
   io.remove_tree("archive/top")
   present = plant(after, "top")
-  for file, reading in read_all(folder, recorded) {
+  for file, reading in read_all(folder, recorded, none) {
     if present.has(recorded[file]) {
       expect reading is :digest(_)
     } else {

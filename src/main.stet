@@ -14,7 +14,7 @@ import ./report
 import ./roster
 import ./shape { Tolerance }
 import ./sums
-import ./survey { Clash, Survey }
+import ./survey { Clash, Moves, Survey }
 import ./tracing
 
 // Condenses an archive into a page of checksums, from which a few changed files can be named.
@@ -34,7 +34,8 @@ data RecordOptions {
 }
 
 data CheckOptions {
-  list: cli.File?,  // what `list` printed, so that missing and added files can be named
+  list: cli.File?,    // what `list` printed, so that missing and added files can be named
+  ledger: cli.File?,  // what has been moved or added since the page was printed
 }
 
 data ListOptions {
@@ -108,12 +109,12 @@ fn run_if_safe(command: Command) -> Outcome {
 
 fn run(command: Command) -> Outcome {
   // No file is blamed except from a page that passed its checks, and under that page's names.
-  claim before report.findings(used, _, _, _, _) { page.read returned used }
-  claim before report.findings(used, _, names, _, _) { used.has_names(names) }
+  claim before report.findings(used, _, _, _, _, _) { page.read returned used }
+  claim before report.findings(used, _, names, _, _, _) { used.has_names(names) }
 
   // The diagnosis is made from that page's sums, and from what was read under those names.
-  claim before report.findings(used, found, names, readings, _) {
-    archive.read_all(_, names) returned readings
+  claim before report.findings(used, found, names, readings, _, _) {
+    archive.read_all(_, names, _) returned readings
       and any Design.new(chosen) returned design {
         chosen == used.shape
           and diagnosis.diagnose(
@@ -125,7 +126,7 @@ fn run(command: Command) -> Outcome {
   }
 
   // Every other name in the archive is reported as added.
-  claim before report.findings(_, _, names, _, added) {
+  claim before report.findings(_, _, names, _, added, _) {
     any archive.list_names(_) returned present {
       added == present.filter(name => not names.has(name))
     }
@@ -162,23 +163,23 @@ fn run(command: Command) -> Outcome {
 
   // What's said of a list is so.
   claim before warn_of_list(fault) { has_fault(fault) }
-  claim before advise_new_list(fault) { has_fault(fault) }
+  claim before advise_new_list(fault, _) { has_fault(fault) }
 
   // A new list is only advised if the archive has the page's names, and none has gone since.
-  claim before advise_new_list(_) {
+  claim before advise_new_list(_, _) {
     are_names_the_same()
-      and any archive.read_all(_, _) returned readings { not readings.has(:unread(:missing)) }
+      and any archive.read_all(_, _, _) returned readings { not readings.has(:unread(:missing)) }
   }
 
   // If the archive has the page's names, the findings are made from those, and not from a list.
-  claim before report.findings(used, _, names, _, _) {
+  claim before report.findings(used, _, names, _, _, _) {
     every archive.list_names(_) returned present { not used.has_names(present) or names == present }
   }
 
   // It reads the folder and the page that it was given.
   claim before io.Folder.open_to_read(path) { path == command.folder() }
   claim before archive.list_names(folder) { io.Folder.open_to_read(_) returned folder }
-  claim before archive.read_all(folder, _) { io.Folder.open_to_read(_) returned folder }
+  claim before archive.read_all(folder, _, _) { io.Folder.open_to_read(_) returned folder }
   claim before page.read(typed) {
     command is :check(_, page_file, _) and any io.reader_or_stdin(path) returned input {
       path == page_file.path() and io.Reader.read_all(input, _) returned typed
@@ -197,7 +198,7 @@ fn run(command: Command) -> Outcome {
   }
 
   // The findings are printed as they are, and the exit code follows their verdict.
-  claim every report.findings(_, found, _, readings, added) returned findings {
+  claim every report.findings(_, found, _, readings, added, _) returned findings {
     fails
       or io.printed() == findings.bytes
         and result.exit_code == match found.verdict {
@@ -214,7 +215,7 @@ fn run(command: Command) -> Outcome {
 
   // A file that can't be read may be unchanged. So there's no page, and no verdict of INTACT or
   // CHANGED, unless every file was read or is gone.
-  claim every archive.read_all(_, _) returned readings {
+  claim every archive.read_all(_, _, _) returned readings {
     if succeeds and result.exit_code <= 1 {
       every reading in readings { reading is :digest(_) | :unread(:missing) }
     }
@@ -255,7 +256,7 @@ fn run(command: Command) -> Outcome {
 
   claim before Page.new(_, _, names, digests) {
     archive.list_names(_) returned names
-      and archive.read_all(_, names) returned digests.map(Reading.digest)
+      and archive.read_all(_, names, _) returned digests.map(Reading.digest)
   }
 
   // The page bears the date on which it was made.
@@ -265,7 +266,7 @@ fn run(command: Command) -> Outcome {
 
   // It only refuses for an empty archive, or a file that it can't read.
   claim if succeeds and command is :record(_, _) and result.exit_code != 0 {
-    archive.list_names returned [] or any archive.read_all(_, _) returned readings {
+    archive.list_names returned [] or any archive.read_all(_, _, _) returned readings {
       any reading in readings { reading is :unread(_) }
     }
   }
@@ -307,7 +308,7 @@ fn run(command: Command) -> Outcome {
         return :bad_page
       }
 
-      check(folder.path(), recorded, options.list?.path())
+      check(folder.path(), recorded, options.list?.path(), options.ledger?.path())
     }
   }
 }
@@ -346,7 +347,7 @@ fn record(folder: io.Folder, tolerance: Tolerance) -> Outcome {
     return :couldnt_run
   }
 
-  readings = archive.read_all(folder, names)
+  readings = archive.read_all(folder, names, none)
   digests = readings.filter_map(reading => reading.digest_or_none())
   if digests.size != names.size {
     for file, reading in readings {
@@ -372,34 +373,38 @@ fn list(archive_path: Path, ledger_file: Path?) -> Outcome {
   :success
 }
 
-fn check(archive_path: Path, recorded: Page, list_file: Path?) -> Outcome {
-  (folder, surveyed) = open_archive(archive_path, none) catch e {
+fn check(archive_path: Path, recorded: Page, list_file: Path?, ledger_file: Path?) -> Outcome {
+  (folder, surveyed) = open_archive(archive_path, ledger_file) catch e {
     if test_list(recorded, list_file) is some(fault) { warn_of_list(fault) }
     fail e
   }
 
-  present = surveyed.names
-  if recorded.is_for(present) {
+  moves = surveyed.moves
+  if recorded.is_for(surveyed.names) {
     list_fault = test_list(recorded, list_file)
-    readings = archive.read_all(folder, present)
+    readings = archive.read_all(folder, surveyed.names, moves)
     if list_fault is some(fault) {
       // Reading may take hours, and the names no longer match if a file was lost meanwhile.
-      if readings.has(:unread(:missing)) { warn_of_list(fault) } else { advise_new_list(fault) }
+      if readings.has(:unread(:missing)) {
+        warn_of_list(fault)
+      } else {
+        advise_new_list(fault, moves is not none)
+      }
     }
 
-    return compare(recorded, present, readings, [])
+    return compare(recorded, surveyed.names, readings, [], moves)
   }
 
   if list_file is some(path) {
     if read_list(path, typed => vouched_names(recorded, typed)) is some(listed) {
-      added = roster.additions(listed, present)
-      return compare(recorded, listed, archive.read_all(folder, listed), added)
+      added = surveyed.additions(listed)
+      return compare(recorded, listed, archive.read_all(folder, listed, moves), added, moves)
     }
 
     warn_of_list(:mismatched)
   }
 
-  io.write_stdout(report.different_names(recorded, present.size))
+  io.write_stdout(report.different_names(recorded, surveyed.names.size))
   :inconclusive
 }
 
@@ -456,20 +461,27 @@ fn warn_of_list(fault: ListFault) {
 
 // This is only for names that match the page. Once they differ, a new list would replace the only
 // record of the old ones.
-fn advise_new_list(fault: ListFault) {
+fn advise_new_list(fault: ListFault, has_ledger: Bool) {
   claim io.print_error.calls.size == 1
 
-  advice = "make a new one with `onepage list` while the names still match"
+  command = if has_ledger { "onepage list --ledger" } else { "onepage list" }
+  advice = "make a new one with `{command}` while the names still match"
   match fault {
     :mismatched => warn("the list doesn't match the page; {advice}")
     :unreadable(e) => warn("can't read the list {e.unquoted()}; {advice}")
   }
 }
 
-fn compare(recorded: Page, names: [Name], readings: [Reading], added: [Name]) -> Outcome {
+fn compare(
+  recorded: Page,
+  names: [Name],
+  readings: [Reading],
+  added: [Name],
+  moves: Moves?,
+) -> Outcome {
   digests = readings.map(reading => reading.digest_or_none())
   found = diagnosis.diagnose(Design.new(recorded.shape), recorded.sums, digests)
-  io.write_stdout(report.findings(recorded, found, names, readings, added))
+  io.write_stdout(report.findings(recorded, found, names, readings, added, moves))
   match found.verdict {
     _ if readings.any(Reading.is_unreadable) => :inconclusive
     :intact if added.is_empty() => :success

@@ -1,6 +1,6 @@
 // These tests run the real main on a simulated machine.
 import server/scenarios {
-  CommandResult, main_host, remove_file, run_command, start_command, wait, write_file,
+  CommandResult, main_host, read_file, remove_file, run_command, start_command, wait, write_file,
 }
 
 // Runs a scene on a machine whose folder `deeds` has the files 001.txt to 100.txt.
@@ -495,5 +495,228 @@ test "list prints nothing if the ledger is refused" with scenarios {
   with_twelve_deeds(() => {
     stderr = each_refused_ledger()
     expect run_command(list_with_ledger) == CommandResult { exit_code: 2, stderr }
+  })
+}
+
+// Runs a scene on a machine whose archive has four files in each of box1, box10 and box2, and a
+// page that was printed for them at tolerance 1.
+fn with_boxes(scene: fn()) {
+  scenarios.run(main, autostart: false, () => {
+    for box in ["box1", "box10", "box2"] {
+      for number in 1..=4 {
+        write_file("deeds/{box}/{number}.txt", "deed {number} of {box}\n")
+      }
+    }
+
+    write_file("page.txt", page_of_boxes)
+    scene()
+  })
+}
+
+const page_of_boxes = """
+  001 onepage format 1 recorded 2027-01-08                               08b79420
+  002 files 12 names ee333835d4bac2ac                                    5ee6a82d
+  003 tolerance 1 field 4 degree 1 groups 7                              bbc8d17e
+  004 5f485657de 566d77f13a 41cd58e953 e6ba374a7f c41b13c03b c4199e580d  d40b939b
+  005 5608ac64a2                                                         e59b66c6
+  006 end seal 423d35f452a1f0a2                                          17b8f83a
+  """
+
+const check_with_ledger = "check deeds page.txt --ledger ledger.txt"
+const check_with_both = "{check_with_list} --ledger ledger.txt"
+
+fn move_file(from: Str, to: Str) {
+  contents = read_file("deeds/{from}") else panic("there's no {from}")
+  remove_file("deeds/{from}")
+  write_file("deeds/{to}", contents)
+}
+
+fn move_box(from: Str, to: Str) {
+  for number in 1..=4 { move_file("{from}/{number}.txt", "{to}/{number}.txt") }
+}
+
+fn save_list() { write_file("names.txt", run_command("list deeds").stdout) }
+
+test "with a ledger, the page alone checks a tidied archive" with scenarios {
+  with_boxes(() => {
+    move_box("box1", "box01")
+    for name in ["box2/Thumbs.db", "inbox/more/new.txt", "inbox/new.txt"] {
+      write_file("deeds/{name}", "x")
+    }
+
+    write_file(
+      "ledger.txt",
+      "# tidied in May\r\nmoved box1/ -> box01/\r\n\r\nadded box2/Thumbs.db\r\nadded inbox",
+    )
+    intact = verdict(0, ["INTACT: no change in 12 files", "ledger: 4 moved, 3 added"])
+    expect run_command(check_with_ledger) == intact
+
+    // A file that's set aside isn't read.
+    main_host().edit_disk((edit disk) => disk.denied.push("deeds/inbox/new.txt"))
+    expect run_command(check_with_ledger) == intact
+  })
+}
+
+test "a changed file that was moved twice is given both its names" with scenarios {
+  with_boxes(() => {
+    move_box("box2", "old/box2")
+    write_file("deeds/old/box2/note.txt", "n\n")
+    remove_file("deeds/old/box2/3.txt")
+    write_file("deeds/three.txt", "damaged\n")
+    write_file(
+      "ledger.txt",
+      "added box2/note.txt\nmoved box2 -> old/box2\nmoved box7 -> box8\n"
+        + "moved old/box2/3.txt -> three.txt\n",
+    )
+    expect run_command(check_with_ledger) == CommandResult {
+      ..verdict(1, [
+        "CHANGED: 1 of 12 files",
+        "changed 11 box2/3.txt -> three.txt",
+        "ledger: 4 moved, 1 added",
+      ]),
+      stderr: "onepage: ledger line 3 covers no file\n",
+    }
+  })
+}
+
+test "so is a suspect, or a file that can't be read" with scenarios {
+  with_twelve_deeds(() => {
+    move_file("101.txt", "a\tb")
+    move_file("102.txt", "c")
+    write_file("ledger.txt", "moved 101.txt -> a\tb\nmoved 102.txt -> c")
+    write_file("deeds/a\tb", "oops")
+    main_host().edit_disk((edit disk) => disk.denied.push("deeds/c"))
+    expect run_command(check_with_ledger) == verdict(3, [
+      "INCONCLUSIVE: 2 suspects remain, and the tolerance is 1; some may be unchanged",
+      `suspect 1 101.txt -> a\x09b`,
+      "unreadable 2 102.txt -> c (access is denied)",
+      "ledger: 2 moved, 0 added",
+    ])
+  })
+}
+
+test "a lost file is missing though another has its name now" with scenarios {
+  with_boxes(() => {
+    write_file(
+      "page.txt",
+      """
+        001 onepage format 1 recorded 2027-01-08                               08b79420
+        002 files 12 names ee333835d4bac2ac                                    5ee6a82d
+        003 tolerance 2 field 4 degree 1 groups 11                             605edbfc
+        004 5f485657de 566d77f13a 41cd58e953 e6ba374a7f 2f13f4c1d9 1d23eaf92f  ccf916e3
+        005 a258727cab efad0c4537 c41b13c03b c4199e580d 5608ac64a2             7ad3c2dd
+        006 end seal f409231f971df4eb                                          cde48f7e
+        """,
+    )
+    save_list()
+    move_box("box2", "box3")
+    move_box("box1", "box2")
+    write_file("ledger.txt", "moved box2 -> box3\nmoved box1 -> box2\n")
+    write_file("deeds/box2/4.txt", "damaged\n")
+    remove_file("deeds/box3/2.txt")
+    for name in ["box10/stray", "box2/stray", "box20"] { write_file("deeds/{name}", "s") }
+    expect run_command(check_with_both) == verdict(1, [
+      "CHANGED: 2 of 12 files, and 3 added",
+      "changed 4 box1/4.txt -> box2/4.txt",
+      "missing 10 box2/2.txt",
+      "added box10/stray",
+      "added box2/stray",
+      "added box20",
+      "ledger: 7 moved, 0 added",
+    ])
+  })
+}
+
+test "two folders can swap names, and a new list is then advised with the ledger" with scenarios {
+  with_boxes(() => {
+    move_box("box1", "tmp")
+    move_box("box2", "box1")
+    move_box("tmp", "box2")
+    write_file("ledger.txt", "moved box1 -> tmp\nmoved box2 -> box1\nmoved tmp -> box2\n")
+    write_file("names.txt", "1 box1/1.txt\n")
+    intact = verdict(0, ["INTACT: no change in 12 files", "ledger: 8 moved, 0 added"])
+    expect run_command(check_with_both) == CommandResult {
+      ..intact,
+      stderr: "onepage: the list doesn't match the page;"
+        + " make a new one with `onepage list --ledger` while the names still match\n",
+    }
+
+    write_file("names.txt", run_command(list_with_ledger).stdout)
+    expect run_command(check_with_both) == intact
+  })
+}
+
+test "a file that's back under its own name hasn't moved" with scenarios {
+  with_twelve_deeds(() => {
+    write_file("ledger.txt", each("", "moved 104.txt -> a\nmoved a -> 104.txt"))
+    write_file(deed(104), "oops")
+    expect run_command(check_with_ledger)
+      == verdict(1, ["CHANGED: 1 of 12 files", "changed 4 104.txt", "ledger: 0 moved, 0 added"])
+  })
+}
+
+test "nor has one that's lost during the check" with scenarios {
+  with_twelve_deeds(() => {
+    move_file("107.txt", "seven")
+    write_file("ledger.txt", "moved 107.txt -> seven")
+    expect main_host().edit_disk((edit disk) => disk.stall("deeds/seven"))
+    running = start_command(check_with_ledger)
+    wait(1s)
+    remove_file("deeds/seven")
+    _ = main_host().edit_disk((edit disk) => disk.stall(none))
+    expect running.wait_for_exit(1m) == 1
+    expect running.stdout()
+      == "CHANGED: 1 of 12 files\nmissing 7 107.txt\nledger: 0 moved, 0 added\n"
+  })
+}
+
+test "if the traced names differ, the report counts those and has no last line" with scenarios {
+  with_twelve_deeds(() => {
+    write_file("ledger.txt", "added 101.txt")
+    expect run_command(check_with_ledger) == verdict(3, [
+      "INCONCLUSIVE: files were added, removed or renamed (the page has 12, and the archive 11)",
+    ])
+  })
+}
+
+test "a refused ledger stops a check, and a bad list is still reported" with scenarios {
+  with_twelve_deeds(() => {
+    stderr = each_refused_ledger()
+    expect run_command(check_with_ledger) == CommandResult { exit_code: 2, stderr }
+    write_file("names.txt", list_lines(1, 6))
+    expect run_command(check_with_both) == CommandResult {
+      exit_code: 2,
+      stderr: "onepage: the list doesn't match the page, so it wasn't used\n" + stderr,
+    }
+  })
+}
+
+test "a bad page comes before any ledger" with scenarios {
+  with_twelve_deeds(() => {
+    _ = each_refused_ledger()
+    write_file("page.txt", page_of_twelve.replace("files 12", "files 21"))
+    expect run_command(check_with_ledger)
+      == verdict(4, ["BAD PAGE: line 2 of the input fails its check"])
+  })
+}
+
+test "slips in a ledger are given by their lines, before the archive is opened" with scenarios {
+  with_boxes(() => {
+    write_file("ledger.txt", "# slips\nmoved box1 box01\nadded ../outside\n")
+    expect run_command(check_with_ledger.replace("deeds", each("deeds", "nowhere")))
+      == refusal(2, "ledger line 2 is malformed\nonepage: ledger line 3 is malformed")
+  })
+}
+
+test "a folder that was copied and not moved is refused" with scenarios {
+  with_boxes(() => {
+    save_list()
+    for number in 1..=4 {
+      write_file("deeds/box01/{number}.txt", "deed {number} of box1\n")
+    }
+
+    write_file("ledger.txt", "moved box1 -> box01\n")
+    expect run_command(check_with_both)
+      == refusal(2, "box01/1.txt and box1/1.txt both trace to box1/1.txt")
   })
 }

@@ -4,6 +4,7 @@ import ./diagnosis { Diagnosis, Verdict }
 import ./lines
 import ./page { Flaw, Page }
 import ./roster
+import ./survey { Moves }
 
 // How a report begins.
 pub spec fn opening(verdict: Verdict, unreadable: Int, added: Int) -> [u8] {
@@ -24,19 +25,22 @@ spec fn label(verdict: Verdict, reading: Reading) -> [u8] {
   }
 }
 
-// Returns the verdict on a line, and then a line for each suspect and each added file.
+// Returns the verdict on a line, and then a line for each suspect and each added file. With a
+// ledger, a last line says what that accounted for.
 pub fn findings(
   recorded: Page,
   found: Diagnosis,
   names: [Name],
   readings: [Reading],
   added: [Name],
+  moves: Moves?,
 ) -> Text {
   spec rows = result.bytes.parts('\n')
   claim result.bytes.starts_with(
     opening(found.verdict, readings.count(Reading.is_unreadable), added.size)
   )
-  claim rows.size == 1 + found.suspects.size + added.size + 1 and result.ends_with("\n")
+  claim rows.size == 1 + found.suspects.size + added.size + (if moves is none { 0 } else { 1 }) + 1
+  claim result.ends_with("\n")
   claim every at, file in found.suspects {
     file < min(names.size, readings.size)
       and rows[1 + at].starts_with(
@@ -66,10 +70,8 @@ pub fn findings(
         )
     }
 
-    add_line(
-      edit report,
-      suspect_line(found.verdict, roster.entry(file, names[file]), readings[file]),
-    )
+    entry = entry_of(file, names[file], new_name(moves, names[file], readings[file]))
+    add_line(edit report, suspect_line(found.verdict, entry, readings[file]))
   }
 
   for at, name in added {
@@ -83,7 +85,29 @@ pub fn findings(
     add_line(edit report, "added {roster.escape(name)}")
   }
 
+  if moves is some(known) { add_line(edit report, ledger_line(known, names, readings)) }
+
   report
+}
+
+// The other name that a recorded file was found under, if any.
+fn new_name(moves: Moves?, name: Name, reading: Reading) -> [u8]? {
+  place = try survey.place_of(moves, name)
+  if place == name or reading is :unread(:missing) { none } else { place }
+}
+
+fn entry_of(file: Size, name: Name, moved_to: [u8]?) -> Text {
+  entry = roster.entry(file, name)
+  if moved_to is some(place) { "{entry} -> {roster.escape(place)}" } else { entry }
+}
+
+fn ledger_line(moves: Moves, names: [Name], readings: [Reading]) -> Text {
+  var moved = 0
+  for file, name in names {
+    if new_name(moves, name, readings[file]) is not none { moved += 1 }
+  }
+
+  "ledger: {moved.with_commas()} moved, {moves.set_aside().with_commas()} added"
 }
 
 fn add_line(edit report: Text, line: Str) {

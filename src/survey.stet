@@ -1,6 +1,7 @@
 // The names that an archive's files go by, and where each of those files is now.
 import ./archive { Name }
 import ./ledger { Entry }
+import ./roster
 
 // With a ledger, these are the traced names. They're in byte order.
 pub type Survey { pub readonly names: List<Name>, pub readonly moves: Moves? }
@@ -38,3 +39,19 @@ pub fn Survey.with_ledger(
   names.sort()
   Survey { names, moves: Moves { entries, present, sources } }
 }
+
+// Where to read the file that goes by this name. With a ledger, that's none if no file traces to
+// the name, even if another file has it now.
+pub fn place_of(moves: Moves?, name: Name) -> [u8]? {
+  known = moves else return name
+  known.present[try known.sources.get(name)]
+}
+
+// Returns the present names of the files that go by no listed name, and aren't set aside.
+pub fn Survey.additions(self, listed: [Name]) -> List<Name> {
+  unlisted = roster.additions(listed, @names)
+  moves = @moves else return unlisted
+  unlisted.map(name => copy moves.present[moves.sources[name]]).sorted()
+}
+
+pub fn Moves.set_aside(self) -> Int { @present.size - @sources.size }
