@@ -58,6 +58,9 @@ table Outcome  | exit_code: u8 {
 // Why a list couldn't name a lost file.
 type ListFault = mismatched | unreadable(io.Error)
 
+// An entry of the ledger that the recorded names show to be false.
+type FalseEntry { line: Int }
+
 fn main() -> u8 {
   claim never uses files except [files.read]
   claim never uses Stdout except [run, cli.read, cli.report]
@@ -88,6 +91,7 @@ fn main() -> u8 {
         "{roster.escape(clash.first)} and {roster.escape(clash.second)} both trace to"
           + " {roster.escape(clash.origin)}"
       )
+      FalseEntry(entry) => warn_of_line(entry.line, "covers a recorded file")
     }
 
     Outcome.couldnt_run
@@ -286,6 +290,7 @@ fn run(command: Command) -> Outcome {
       or archive.list_names failed _
       or read_ledger failed _
       or Survey.with_ledger failed _
+      or tracing.first_false_line returned some(_)
       or io.reader_or_stdin failed _
       or io.Reader.read_all failed _
       or (are_names_different() and is_list_unreadable())
@@ -397,6 +402,10 @@ fn check(archive_path: Path, recorded: Page, list_file: Path?, ledger_file: Path
 
   if list_file is some(path) {
     if read_list(path, typed => vouched_names(recorded, typed)) is some(listed) {
+      if moves is some(known) and tracing.first_false_line(known.entries, listed) is some(line) {
+        fail FalseEntry { line }
+      }
+
       added = surveyed.additions(listed)
       return compare(recorded, listed, archive.read_all(folder, listed, moves), added, moves)
     }

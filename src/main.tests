@@ -720,3 +720,58 @@ test "a folder that was copied and not moved is refused" with scenarios {
       == refusal(2, "box01/1.txt and box1/1.txt both trace to box1/1.txt")
   })
 }
+
+test "a move into an occupied folder is refused, if the list shows it" with scenarios {
+  scenarios.run(main, autostart: false, () => {
+    for number, word in ["one", "two", "three"] {
+      write_file("deeds/box1/{number + 1}.txt", "{word}\n")
+    }
+
+    write_file(
+      "page.txt",
+      """
+        001 onepage format 1 recorded 2027-01-08                               08b79420
+        002 files 3 names fe33a4aa2fb40705                                     58daa722
+        003 tolerance 1 field 2 degree 0 groups 3                              cebb754a
+        004 22b5760957 38a1f25553 bcca92a0d4                                   aeda3c4b
+        005 end seal 42c74b995227aebf                                          1efbc354
+        """,
+    )
+    write_file("names.txt", "1 box1/1.txt\n2 box1/2.txt\n3 loose/3.txt\n")
+    write_file("ledger.txt", "moved loose -> box1\n")
+    expect run_command(check_with_both) == refusal(2, "ledger line 1 covers a recorded file")
+
+    write_file("ledger.txt", "moved loose/3.txt -> box1/3.txt\n")
+    expect run_command(check_with_both)
+      == verdict(0, ["INTACT: no change in 3 files", "ledger: 1 moved, 0 added"])
+  })
+}
+
+test "a damaged file can't be passed off as added" with scenarios {
+  with_twelve_deeds(() => {
+    save_list()
+    write_file(deed(104), "oops")
+    write_file("ledger.txt", "# hide them\nadded 104.txt\nadded 101.txt")
+    expect run_command(check_with_both) == refusal(2, "ledger line 2 covers a recorded file")
+
+    // A list that the page doesn't vouch for shows nothing.
+    write_file("names.txt", list_lines(1, 6))
+    expect run_command(check_with_both).exit_code == 3
+  })
+}
+
+test "while the traced names match, a list doesn't get an entry refused" with scenarios {
+  with_twelve_deeds(() => {
+    save_list()
+    write_file("deeds/a", "")
+    write_file("ledger.txt", "moved 101.txt -> a\nadded a")
+    expect run_command(check_with_both) == CommandResult {
+      ..verdict(0, ["INTACT: no change in 12 files", "ledger: 0 moved, 1 added"]),
+      stderr: "onepage: ledger line 1 covers no file\n",
+    }
+
+    remove_file(deed(112))
+    expect run_command(check_with_both)
+      == refusal(2, "ledger line 1 covers no file\nonepage: ledger line 2 covers a recorded file")
+  })
+}

@@ -23,6 +23,24 @@ pub fn trace(entries: [Entry], present: [Name]) -> Trace {
   Trace { origins: tree.names(present), idle_lines: idle_lines.reversed() }
 }
 
+// Replays the entries on the recorded names, first to last. Returns the line of the first one whose
+// new name covers a file that it doesn't move.
+pub fn first_false_line(entries: [Entry], recorded: [Name]) -> Int? {
+  var tree = Tree.new(recorded, entries)
+  for entry in entries {
+    match entry.action {
+      :moved(from, to) => {
+        moving = tree.cut(from)
+        if tree.cut(to) is not none { return entry.line }
+        if moving is some(branch) { tree.graft(branch, to) }
+      }
+      :added(name) => if tree.cut(name) is not none { return entry.line }
+    }
+  }
+
+  none
+}
+
 type NodeId = Size
 
 const root: NodeId = 0
@@ -72,9 +90,7 @@ fn Tree.child(edit self, parent: NodeId, part: [u8]) -> NodeId {
 // Renames the files that `from` covers, and returns whether there were any.
 fn Tree.move(edit self, from: Name, to: Name) -> Bool {
   branch = @cut(from) else return false
-  var target = root
-  for part in to.split('/') { target = @child(target, part) }
-  @merge(target, branch)
+  @graft(branch, to)
   true
 }
 
@@ -95,8 +111,12 @@ fn Tree.cut(edit self, name: Name) -> NodeId? {
   node
 }
 
-// The smaller side always goes into the larger, so that a large folder is cheap to move again.
-fn Tree.merge(edit self, target: NodeId, branch: NodeId) {
+// Puts a branch that was cut back in under this name, and merges it with what's there. The smaller
+// side always goes into the larger, so that a large folder is cheap to move again.
+fn Tree.graft(edit self, branch: NodeId, name: Name) {
+  var target = root
+  for part in name.split('/') { target = @child(target, part) }
+
   var pairs: List<(NodeId, NodeId)> = [(target, branch)]
   while pairs.pop() is some((into, from)) {
     var other = replace(edit @nodes[from], Node {})

@@ -28,6 +28,21 @@ test "an entry is idle if its files have all been traced away" {
   expect trace(entries, names_of(["b/c/d/1", "b/e"])).idle_lines == [1, 2]
 }
 
+fn false_line(typed: Str) -> Int? {
+  first_false_line(ledger.read(typed), names_of(["a/1", "a/b/2", "c/3"]))
+}
+
+test "an entry is false if its new name covers a recorded file that it doesn't move" {
+  expect false_line(each("moved c -> a", "moved x -> c/3", "moved a/b -> a", "added a/b")) == 1
+  expect false_line("moved a -> d\nadded a\nadded d/1\nadded c") == 3
+}
+
+test "a name that's been left empty is free" {
+  expect false_line("moved a -> t\nmoved c -> a\nmoved t -> c") is none
+  expect false_line("moved a/1 -> c/1\nmoved a/b -> a") is none
+  expect false_line(each("moved a -> a", "moved a -> a/b", "added a/b/20")) is none
+}
+
 // The rest compares the tree with the rules as they're worded, applied to one name at a time.
 fn covers(cover: Name, name: Name) -> Bool {
   name == cover or name.starts_with(concat([cover, "/"]))
@@ -57,6 +72,20 @@ fn plain_trace(entries: [Entry], present: [Name]) -> Trace {
   }
 }
 
+fn plain_false_line(entries: [Entry], recorded: [Name]) -> Int? {
+  var names = copy recorded
+  for entry in entries {
+    for edit name in names {
+      match entry.action {
+        :moved(from, to) if covers(from, name) => name = concat([to, name[from.size..]])
+        :moved(_, new) | :added(new) => if covers(new, name) { return entry.line }
+      }
+    }
+  }
+
+  none
+}
+
 // There are few parts, so that names often cover each other and clash.
 fn draw_name(edit rng: random.Rng, parts: [Str]) -> Name {
   drawn = List.filled_by(1 + rng.below(3), _ => parts[rng.below(parts.size)])
@@ -84,6 +113,21 @@ test "tracing agrees with taking each name through every entry" (seed: u32) {
   for _ in 0..50 {
     (entries, present) = draw_case(edit rng)
     expect trace(entries, present) == plain_trace(entries, present)
+  }
+}
+
+test "replaying agrees with taking every name through each entry" (seed: u32) {
+  var rng = random.new(seed)
+  for _ in 0..50 {
+    var (entries, recorded) = draw_case(edit rng)
+
+    // Each false entry is taken out in turn, so that the later ones are reached.
+    while plain_false_line(entries, recorded) is some(line) {
+      expect first_false_line(entries, recorded) == line
+      entries.retain(entry => entry.line != line)
+    }
+
+    expect first_false_line(entries, recorded) is none
   }
 }
 
