@@ -775,3 +775,155 @@ test "while the traced names match, a list doesn't get an entry refused" with sc
       == refusal(2, "ledger line 1 covers no file\nonepage: ledger line 2 covers a recorded file")
   })
 }
+
+// There are few names, so that moves often nest, follow each other and reuse a name.
+type Part = box1 | box2 | box10 | attic
+type Spot { folder: Part?, last: Part, number: u8? }
+type Step = move(Spot, Spot) | add(Spot)
+
+fn Spot.name(self) -> Text {
+  above: Text = if @folder is some(folder) { "{folder.name}/" } else { "" }
+  below: Text = if @number is some(number) { "/{number % 4 + 1}.txt" } else { "" }
+  "{above}{@last.name}{below}"
+}
+
+fn Step.line(self) -> Text {
+  match self {
+    :move(from, to) => "moved {from.name()} -> {to.name()}\n"
+    :add(spot) => "added {spot.name()}\n"
+  }
+}
+
+fn is_under(name: Str, cover: Str) -> Bool { "{name}/".starts_with("{cover}/") }
+
+// Takes a step, unless a file is in its way. Added files go at the end of `names`.
+fn take_step(step: Step, edit names: List<Text>) -> Bool {
+  to = match step {
+    :move(_, spot) | :add(spot) => spot.name()
+  }
+
+  if names.any(name => is_under(name, to) or is_under(to, name)) { return false }
+  match step {
+    :move(from, _) => for edit name in names {
+      if is_under(name, from.name()) { name = to + name[from.name().size..] }
+    }
+    :add(_) => names.push(to)
+  }
+
+  true
+}
+
+// Copies the boxes' files into the folder `later`, under the names that the steps gave them.
+fn copy_to_later(names: [Text]) {
+  for file, name in names {
+    if file >= 12 {
+      write_file("later/{name}", "stray")
+    } else if read_file("deeds/{names_in_boxes()[file]}") is some(contents) {
+      write_file("later/{name}", contents)
+    }
+  }
+}
+
+fn names_in_boxes() -> List<Text> {
+  ["box1", "box10", "box2"].flat_map(box => List.filled_by(4, at => "{box}/{at + 1}.txt"))
+}
+
+type FileIndex = Int where 0 <= it < 12
+type Harm = change(FileIndex) | lose(FileIndex)
+
+fn do_harm(harm: Harm) {
+  match harm {
+    :change(file) => write_file("deeds/{names_in_boxes()[file]}", "damaged")
+    :lose(file) => remove_file("deeds/{names_in_boxes()[file]}")
+  }
+}
+
+test "with a true ledger, the same files are blamed as if nothing had moved" (
+  steps: List<Step>,
+  first: Harm?,
+  second: Harm?,
+) with scenarios {
+  with_boxes(() => {
+    save_list()
+    if first is some(harm) { do_harm(harm) }
+    if second is some(harm) and harm != first { do_harm(harm) }
+    unmoved = run_command(check_with_list)
+
+    var names = names_in_boxes(), typed = ""
+    for step in steps {
+      if take_step(step, edit names) { typed.add(step.line()) }
+    }
+
+    copy_to_later(names)
+    write_file("ledger.txt", typed)
+    found = run_command(check_with_both.replace("deeds", "later"))
+    expect found.exit_code == unmoved.exit_code
+
+    var expected = List<Text>()
+    for row in unmoved.stdout.lines() {
+      file = names_in_boxes().find_where(name => row.ends_with(" {name}"))
+      expected.push(match file {
+        some(at) if names[at] != names_in_boxes()[at] and not row.starts_with("missing") =>
+          "{row} -> {names[at]}"
+        else => row
+      })
+    }
+
+    var moved = 0
+    for file, name in names_in_boxes() {
+      if names[file] != name and read_file("deeds/{name}") is not none { moved += 1 }
+    }
+
+    expected.push("ledger: {moved} moved, {names.size - 12} added")
+    expect found.stdout == expected.join("\n") + "\n"
+  })
+}
+
+// The files are all alike, so any of them could stand in for the one that's harmed.
+test "no ledger hides damage, or makes one file do for two" (steps: List<(Step, Bool)>, harm: Harm)
+    with scenarios {
+  scenarios.run(main, autostart: false, () => {
+    var names = names_in_boxes(), typed = ""
+    for name in names { write_file("deeds/{name}", "deed") }
+    write_file("page.txt", run_command("record deeds").stdout)
+    save_list()
+    do_harm(harm)
+    for (step, is_taken) in steps {
+      if not is_taken or take_step(step, edit names) { typed.add(step.line()) }
+    }
+
+    copy_to_later(names)
+    write_file("ledger.txt", typed)
+    for command in [check_with_ledger, check_with_both] {
+      expect run_command(command.replace("deeds", "later")).exit_code is 1 | 2 | 3
+    }
+  })
+}
+
+test "nor does one that leads a lost file to its twin" with scenarios {
+  scenarios.run(main, autostart: false, () => {
+    for name in ["a", "b"] { write_file("deeds/{name}", "deed") }
+    write_file("page.txt", run_command("record deeds").stdout)
+    save_list()
+    remove_file("deeds/a")
+    write_file("ledger.txt", "moved b -> c\nmoved a -> b")
+    expect run_command(check_with_both) == CommandResult {
+      ..verdict(1, ["CHANGED: 1 of 2 files", "missing 2 b", "ledger: 1 moved, 0 added"]),
+      stderr: "onepage: ledger line 1 covers no file\n",
+    }
+  })
+}
+
+test "whatever fails, a check with a ledger gives the true verdict or none" with scenarios {
+  scenarios.run(main, autostart: false, () => {
+    for name in ["a", "box/b"] { write_file("deeds/{name}", "deed") }
+    write_file("page.txt", run_command("record deeds").stdout)
+    remove_file("deeds/box/b")
+    write_file("deeds/old/b", each("deed", "dead"))
+    write_file("ledger.txt", "moved box -> old")
+    truth = run_command(check_with_ledger)
+    found = simulate(() => run_command(check_with_ledger))
+    expect found.exit_code is not (0 | 1 | 4)
+      or (found.exit_code, found.stdout) == (truth.exit_code, truth.stdout)
+  })
+}
