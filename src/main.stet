@@ -429,7 +429,9 @@ fn open_archive(path: Path, ledger_file: Path?) -> (io.Folder, Survey) {
   (folder, Survey.with_ledger(entries, present, traced.origins))
 }
 
-fn read_ledger(path: Path) -> List<ledger.Entry> { ledger.read(io.reader(path).read_all()) }
+fn read_ledger(path: Path) -> List<ledger.Entry> {
+  ledger.read(within_memory(path, () => io.reader(path).read_all()))
+}
 
 // Returns the list's names, if they're the page's.
 fn vouched_names(recorded: Page, typed: [u8]) -> List<Name>? {
@@ -447,14 +449,16 @@ fn test_list(recorded: Page, list_file: Path?) -> ListFault? {
   if is_good { none } else { :mismatched }
 }
 
-// Returns what `parse` makes of a list. If that takes too much memory, it fails, and doesn't end
-// the program.
+// Returns what `parse` makes of a list.
 fn read_list<R: Copy + Owned>(path: Path, parse: pure fn([u8]) -> R) -> R {
-  tasks.isolated(() => {
-    // A task mustn't hold its core for long. Unlike `cores.compute`, a map has a provable result.
-    cores.map([io.read(path)], typed => parse(typed))[0]
-  }) catch tasks.StopReport(stop) {
-    if stop.reason is not :memory { panic("reading the list was stopped: {stop}") }
+  // A task mustn't hold its core for long. Unlike `cores.compute`, a map has a provable result.
+  within_memory(path, () => cores.map([io.read(path)], typed => parse(typed))[0])
+}
+
+// If reading a file takes too much memory, this fails, and doesn't end the program.
+fn within_memory<R: Copy + Owned>(path: Path, load: concurrent fn() -> R fails io.Error) -> R {
+  tasks.isolated(() => load()) catch tasks.StopReport(stop) {
+    if stop.reason is not :memory { panic("reading a file was stopped: {stop}") }
     fail io.error(path, :too_large)
   }
 }

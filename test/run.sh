@@ -83,5 +83,23 @@ for list in lost circle huge; do
   expect_text err "onepage: $list: "
 done
 
+# As a ledger, each of those stops the command.
+for ledger in lost circle huge; do
+  expect_exit 2 env STET_MEMORY=200M "$PROGRAM" check copy page --ledger "$ledger"
+  expect_text err "onepage: $ledger: "
+  test ! -s out
+done
+
+# A ledger can follow a name that isn't UTF-8, a link and a pipe, and can come from a pipe itself.
+mkdir copy/attic
+mv copy/odd* copy/attic/odd
+mv copy/loop copy/pipe copy/attic
+expect_exit 0 sh -c 'cat | "$PROGRAM" check copy page --ledger /dev/stdin' <<'END'
+moved odd\x0a\xff -> attic/odd
+moved loop -> attic/loop
+moved pipe -> attic/pipe
+END
+expect_text out 'ledger: 3 moved, 0 added'
+
 expect_exit 0 "$PROGRAM" --help
 expect_text out usage
