@@ -58,9 +58,8 @@ pub fn list_names(folder: io.Folder) -> List<Name> {
 // Reads the files on all cores. Batches spread the cost of handing out work over many small files,
 // and are smaller where there are few files, so that no core is left with all the large ones.
 pub fn read_all(folder: io.Folder, names: [Name], moves: Moves?) -> List<Reading> {
-  claim if succeeds {
-    result.size == names.size and are_read(names, moves, 0, result)
-  }
+  claim if succeeds { result.size == names.size }
+  claim if succeeds { are_read(names, moves, 0, result) }
 
   batch_size = (names.size / (cores.count() * batches_per_core)).clamp(1, max_batch_size)
   starts = List.filled_by(names.size.ceil_div(batch_size), batch => batch * batch_size)

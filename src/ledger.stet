@@ -15,6 +15,8 @@ pub data Entry { line: Int, action: Action }
 pub data Malformed { lines: List<Int> }
 
 pub fn read(input: [u8]) -> List<Entry> fails Malformed {
+  claim never fails Malformed { lines: [] }
+
   var entries = List<Entry>(), malformed = List<Int>()
   for index, typed in input.split('\n').list() {
     line = typed.strip_suffix("\r") else typed

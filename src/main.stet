@@ -29,6 +29,14 @@ fn Command.folder(self) -> Path {
   }
 }
 
+spec fn Command.ledger_file(self) -> Path? {
+  match self {
+    :record(_, _) => none
+    :check(_, _, options) => options.ledger?.path()
+    :list(_, options) => options.ledger?.path()
+  }
+}
+
 data RecordOptions {
   tolerance: Tolerance = 3,  // how many changed files the page can name
 }
@@ -84,14 +92,12 @@ fn main() -> u8 {
   outcome = run_if_safe(command) catch e {
     match e {
       io.Error(problem) => warn(problem.unquoted())
-      ledger.Malformed(malformed) => for line in malformed.lines {
-        warn_of_line(line, "is malformed")
-      }
+      ledger.Malformed(malformed) => warn_of_lines(malformed.lines, "is malformed")
       Clash(clash) => warn(
         "{roster.escape(clash.first)} and {roster.escape(clash.second)} both trace to"
           + " {roster.escape(clash.origin)}"
       )
-      FalseEntry(entry) => warn_of_line(entry.line, "covers a recorded file")
+      FalseEntry(entry) => warn_of_lines([entry.line], "covers a recorded file")
     }
 
     Outcome.couldnt_run
@@ -116,7 +122,7 @@ fn run(command: Command) -> Outcome {
   claim before report.findings(used, _, _, _, _, _) { page.read returned used }
   claim before report.findings(used, _, names, _, _, _) { used.has_names(names) }
 
-  // The diagnosis is made from that page's sums, and from what was read under those names.
+  // The diagnosis is made from that page's sums, and from what was read for those names.
   claim before report.findings(used, found, names, readings, _, _) {
     archive.read_all(_, names, _) returned readings
       and any Design.new(chosen) returned design {
@@ -129,11 +135,23 @@ fn run(command: Command) -> Outcome {
       }
   }
 
+  // Files are read and reported where the ledger that was given leads, if there is one.
+  claim before open_archive(_, ledger_file) { ledger_file == command.ledger_file() }
+  claim before archive.read_all(_, _, moves) {
+    if command is :record(_, _) {
+      moves is none
+    } else {
+      any open_archive(_, _) returned opened { identical(moves, opened.1.moves) }
+    }
+  }
+
+  claim before report.findings(_, _, _, _, _, moves) {
+    any open_archive(_, _) returned opened { identical(moves, opened.1.moves) }
+  }
+
   // Every other name in the archive is reported as added.
   claim before report.findings(_, _, names, _, added, _) {
-    any archive.list_names(_) returned present {
-      added == present.filter(name => not names.has(name))
-    }
+    any open_archive(_, _) returned opened { opened.1.are_additions(names, added) }
   }
 
   // The findings are only withheld if the page is bad, or no names at hand are the page's.
@@ -145,7 +163,7 @@ fn run(command: Command) -> Outcome {
 
   claim before report.different_names(used, _) {
     page.read returned used
-      and (any archive.list_names(_) returned present { not used.has_names(present) })
+      and (any open_archive(_, _) returned opened { not used.has_names(opened.1.names) })
       and every io.read(_, _) returned typed {
         not (roster.read(typed) is some(names) and used.has_names(names))
       }
@@ -170,14 +188,17 @@ fn run(command: Command) -> Outcome {
   claim before advise_new_list(fault, _) { has_fault(fault) }
 
   // A new list is only advised if the archive has the page's names, and none has gone since.
-  claim before advise_new_list(_, _) {
+  claim before advise_new_list(_, has_ledger) {
     are_names_the_same()
+      and has_ledger == (command.ledger_file() is not none)
       and any archive.read_all(_, _, _) returned readings { not readings.has(:unread(:missing)) }
   }
 
   // If the archive has the page's names, the findings are made from those, and not from a list.
   claim before report.findings(used, _, names, _, _, _) {
-    every archive.list_names(_) returned present { not used.has_names(present) or names == present }
+    every open_archive(_, _) returned opened {
+      not used.has_names(opened.1.names) or names == opened.1.names
+    }
   }
 
   // It reads the folder and the page that it was given.
@@ -225,7 +246,31 @@ fn run(command: Command) -> Outcome {
     }
   }
 
-  // A page that can't be read is reported as such, before the archive is looked at.
+  // No ledger hides damage. For INTACT, a file was read for each recorded name.
+  claim every archive.read_all(_, _, _) returned readings {
+    if succeeds and result.exit_code == 0 {
+      every reading in readings { reading is :digest(_) }
+    }
+  }
+
+  // A ledger is only held against a list if the names differ, and then against the page's names.
+  claim before tracing.first_false_line(entries, _) {
+    are_names_different() and read_ledger returned entries
+  }
+
+  claim before tracing.first_false_line(_, names) {
+    every page.read(_) returned recorded { recorded.has_names(names) }
+  }
+
+  claim before report.findings(_, _, _, _, _, moves) {
+    moves is none or are_names_the_same() or tracing.first_false_line returned none
+  }
+
+  // A ledger that's refused stops the command before it reads a file or prints anything.
+  claim if is_ledger_refused() { archive.read_all never called and io.printed() == [] }
+
+  // A page that can't be read is reported as such, before the ledger or the archive is looked at.
+  claim before read_ledger(_) { command is not :check(_, _, _) or page.read returned _ }
   claim if succeeds { (result.exit_code == 4) == (page.read failed _) }
   claim before archive.list_names(_) { page.read never failed _ }
   claim before io.Folder.open_to_read(_) { command is not :check(_, _, _) or page.read returned _ }
@@ -288,9 +333,7 @@ fn run(command: Command) -> Outcome {
   claim fails
     == (io.Folder.open_to_read failed _
       or archive.list_names failed _
-      or read_ledger failed _
-      or Survey.with_ledger failed _
-      or tracing.first_false_line returned some(_)
+      or is_ledger_refused()
       or io.reader_or_stdin failed _
       or io.Reader.read_all failed _
       or (are_names_different() and is_list_unreadable())
@@ -320,11 +363,11 @@ fn run(command: Command) -> Outcome {
 
 spec fn are_names_the_same() -> Bool {
   any page.read(_) returned recorded {
-    any archive.list_names(_) returned present { recorded.has_names(present) }
+    any open_archive(_, _) returned opened { recorded.has_names(opened.1.names) }
   }
 }
 
-spec fn are_names_different() -> Bool { archive.list_names returned _ and not are_names_the_same() }
+spec fn are_names_different() -> Bool { open_archive returned _ and not are_names_the_same() }
 
 spec fn is_list_good() -> Bool {
   any page.read(_) returned recorded {
@@ -336,6 +379,10 @@ spec fn is_list_good() -> Bool {
 
 spec fn is_list_unreadable() -> Bool {
   io.read failed _ or any read_list(_, _) failed e { e.reason is :too_large }
+}
+
+spec fn is_ledger_refused() -> Bool {
+  read_ledger failed _ or Survey.with_ledger failed _ or tracing.first_false_line returned some(_)
 }
 
 spec fn has_fault(fault: ListFault) -> Bool {
@@ -402,6 +449,7 @@ fn check(archive_path: Path, recorded: Page, list_file: Path?, ledger_file: Path
 
   if list_file is some(path) {
     if read_list(path, typed => vouched_names(recorded, typed)) is some(listed) {
+      prove recorded.has_names(listed)
       if moves is some(known) and tracing.first_false_line(known.entries, listed) is some(line) {
         fail FalseEntry { line }
       }
@@ -418,6 +466,22 @@ fn check(archive_path: Path, recorded: Page, list_file: Path?, ledger_file: Path
 }
 
 fn open_archive(path: Path, ledger_file: Path?) -> (io.Folder, Survey) {
+  // The names are those that the walk found, traced through the ledger if there is one.
+  claim if succeeds {
+    any archive.list_names(_) returned present {
+      match ledger_file {
+        some(file) => any read_ledger(asked) returned entries {
+          asked == file and any tracing.trace(used, walked) returned traced {
+            used == entries
+              and walked == present
+              and result.1.is_traced(entries, present, traced.origins)
+          }
+        }
+        none => result.1.names == present and result.1.moves is none
+      }
+    }
+  }
+
   // The ledger comes first, since the walk may take minutes.
   given = if ledger_file is some(file) { read_ledger(file) } else { none }
   folder = io.Folder.open_to_read(path)
@@ -425,7 +489,7 @@ fn open_archive(path: Path, ledger_file: Path?) -> (io.Folder, Survey) {
   entries = given else return (folder, Survey.without_ledger(present))
 
   traced = tracing.trace(entries, present)
-  for line in traced.idle_lines { warn_of_line(line, "covers no file") }
+  warn_of_lines(traced.idle_lines, "covers no file")
   (folder, Survey.with_ledger(entries, present, traced.origins))
 }
 
@@ -494,7 +558,9 @@ fn compare(
 ) -> Outcome {
   digests = readings.map(reading => reading.digest_or_none())
   found = diagnosis.diagnose(Design.new(recorded.shape), recorded.sums, digests)
-  io.write_stdout(report.findings(recorded, found, names, readings, added, moves))
+  findings = report.findings(recorded, found, names, readings, added, moves)
+  prove readings.any(Reading.is_unreadable) == (readings.count(Reading.is_unreadable) > 0)
+  io.write_stdout(findings)
   match found.verdict {
     _ if readings.any(Reading.is_unreadable) => :inconclusive
     :intact if added.is_empty() => :success
@@ -508,6 +574,10 @@ fn stdout_path() -> Path { "/dev/stdout" }
 
 fn stderr_path() -> Path { "/dev/stderr" }
 
-fn warn_of_line(line: Int, problem: Str) { warn("ledger line {line} {problem}") }
+fn warn_of_lines(numbers: [Int], problem: Str) {
+  claim io.print_error.calls.size == numbers.size
+
+  for number in numbers { warn("ledger line {number} {problem}") }
+}
 
 fn warn(message: Str) { io.print_error("onepage: {message}") }

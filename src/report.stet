@@ -25,6 +25,15 @@ spec fn label(verdict: Verdict, reading: Reading) -> [u8] {
   }
 }
 
+// A suspect's number and recorded name, and then any other name that it was found under.
+spec fn naming(file: Size, name: Name, reading: Reading, moves: Moves?) -> [u8] {
+  roster.entry(file, name).bytes + match survey.place_of(moves, name) {
+    some(place) if place != name and reading is not :unread(:missing) =>
+      " -> ".bytes + roster.escape(place)
+    else => []
+  }
+}
+
 // Returns the verdict on a line, and then a line for each suspect and each added file. With a
 // ledger, a last line says what that accounted for.
 pub fn findings(
@@ -44,13 +53,17 @@ pub fn findings(
   claim every at, file in found.suspects {
     file < min(names.size, readings.size)
       and rows[1 + at].starts_with(
-        label(found.verdict, readings[file]) + " " + roster.entry(file, names[file])
+        label(found.verdict, readings[file])
+          + " "
+          + naming(file, names[file], readings[file], moves)
       )
   }
 
   claim every at, name in added {
     rows[1 + found.suspects.size + at] == "added ".bytes + roster.escape(name)
   }
+
+  claim moves is none or rows[rows.size - 2].starts_with("ledger: ")
 
   var report = ""
   add_line(
@@ -66,11 +79,16 @@ pub fn findings(
         and so_far[1 + done].starts_with(
           label(found.verdict, readings[found.suspects[done]])
             + " "
-            + roster.entry(found.suspects[done], names[found.suspects[done]])
+            + naming(
+              found.suspects[done],
+              names[found.suspects[done]],
+              readings[found.suspects[done]],
+              moves,
+            )
         )
     }
 
-    entry = entry_of(file, names[file], new_name(moves, names[file], readings[file]))
+    entry = entry_of(file, names[file], readings[file], moves)
     add_line(edit report, suspect_line(found.verdict, entry, readings[file]))
   }
 
@@ -96,12 +114,20 @@ fn new_name(moves: Moves?, name: Name, reading: Reading) -> [u8]? {
   if place == name or reading is :unread(:missing) { none } else { place }
 }
 
-fn entry_of(file: Size, name: Name, moved_to: [u8]?) -> Text {
+fn entry_of(file: Size, name: Name, reading: Reading, moves: Moves?) -> Text {
+  claim result == naming(file, name, reading, moves) and not result.has('\n')
+
   entry = roster.entry(file, name)
-  if moved_to is some(place) { "{entry} -> {roster.escape(place)}" } else { entry }
+  if new_name(moves, name, reading) is some(place) {
+    "{entry} -> {roster.escape(place)}"
+  } else {
+    entry
+  }
 }
 
 fn ledger_line(moves: Moves, names: [Name], readings: [Reading]) -> Text {
+  claim result.starts_with("ledger: ") and not result.has('\n')
+
   var moved = 0
   for file, name in names {
     if new_name(moves, name, readings[file]) is not none { moved += 1 }

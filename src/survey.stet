@@ -5,12 +5,21 @@ import ./roster
 
 // With a ledger, these are the traced names. They're in byte order.
 pub type Survey { pub readonly names: List<Name>, pub readonly moves: Moves? }
+  claim if @moves is some(known) {
+    every name: Name { @names.has(name) == known.sources.has(name) }
+  }
 
-pub data Moves {
-  entries: List<Entry>,
-  present: List<Name>,       // all that the walk found
-  sources: Map<Name, Size>,  // for each traced name, its file's place in `present`
+pub type Moves {
+  pub readonly entries: List<Entry>,
+  pub readonly present: List<Name>,       // all that the walk found
+  pub readonly sources: Map<Name, Size>,  // for each traced name, its file's index in `present`
 }
+  claim every _, file in @sources { file < @present.size }
+
+  // Whatever the tracing said, no file stands for two names.
+  claim every name, file in @sources {
+    every other_name, other_file in @sources { name == other_name or file != other_file }
+  }
 
 // Two files that trace to one name.
 pub data Clash { first: Name, second: Name, origin: Name }
@@ -26,9 +35,24 @@ pub fn Survey.with_ledger(
   origins: [Name?],
 ) -> Survey fails Clash {
   require origins.size == present.size
+  claim if succeeds { result.is_traced(entries, present, origins) }
+
+  // It only fails for two files that trace to one name.
+  claim if fails Clash(clash) {
+    any second in 0..origins.size {
+      any first in 0..second {
+        origins[first] == clash.origin
+          and origins[second] == clash.origin
+          and present[first] == clash.first
+          and present[second] == clash.second
+      }
+    }
+  }
 
   var sources = Map<Name, Size>()
   for file, traced in origins {
+    invariant are_sources(sources, origins[..file])
+
     origin = traced else continue
     if sources.put(origin, file) is some(other) {
       fail Clash { first: present[other], second: present[file], origin }
@@ -40,18 +64,71 @@ pub fn Survey.with_ledger(
   Survey { names, moves: Moves { entries, present, sources } }
 }
 
+// Whether it has each traced name once, in order, and knows which file that came from.
+pub spec fn Survey.is_traced(self, entries: [Entry], present: [Name], origins: [Name?]) -> Bool {
+  @moves is some(known)
+    and known.entries == entries
+    and known.present == present
+    and are_sources(known.sources, origins)
+    and @names.is_sorted()
+    and is_permutation(@names, known.sources.keys())
+}
+
+spec fn are_sources(sources: Map<Name, Size>, origins: [Name?]) -> Bool {
+  (every name, file in sources { file < origins.size and origins[file] == name })
+    and every file, origin in origins {
+      if origin is some(name) { sources.get(name) == file }
+    }
+}
+
 // Where to read the file that goes by this name. With a ledger, that's none if no file traces to
 // the name, even if another file has it now.
 pub fn place_of(moves: Moves?, name: Name) -> [u8]? {
+  claim result == match moves {
+    some(known) => if known.sources.get(name) is some(file) {
+      known.present[file][..]
+    } else {
+      none
+    }
+    none => name[..]
+  }
+
   known = moves else return name
   known.present[try known.sources.get(name)]
 }
 
+// No ledger gets one file read for two recorded ones, so long as the walk met each file once.
+pub proof fn no_place_is_shared(moves: Moves, name: Name, other: Name) {
+  require name != other
+  require every second in 0..moves.present.size {
+    every first in 0..second { moves.present[first] != moves.present[second] }
+  }
+
+  claim place_of(moves, name) is none or place_of(moves, name) != place_of(moves, other)
+}
+
 // Returns the present names of the files that go by no listed name, and aren't set aside.
 pub fn Survey.additions(self, listed: [Name]) -> List<Name> {
+  claim @are_additions(listed, result)
+
   unlisted = roster.additions(listed, @names)
   moves = @moves else return unlisted
-  unlisted.map(name => copy moves.present[moves.sources[name]]).sorted()
+  places = unlisted.map(name => copy moves.present[moves.sources[name]])
+  prove places == unlisted.map(name => moves.source_of(name))
+  places.sorted()
+}
+
+pub spec fn Survey.are_additions(self, listed: [Name], added: [Name]) -> Bool {
+  unlisted = @names.filter(name => not listed.has(name))
+  match @moves {
+    some(known) =>
+      added.is_sorted() and is_permutation(added, unlisted.map(name => known.source_of(name)))
+    none => added == unlisted
+  }
+}
+
+spec fn Moves.source_of(self, name: Name) -> Name {
+  if @sources.get(name) is some(file) { @present[file] } else { [] }
 }
 
 pub fn Moves.set_aside(self) -> Int { @present.size - @sources.size }
