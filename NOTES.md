@@ -1,9 +1,10 @@
 # Notes
 
 ## Open questions
-- Should a ledger be able to say that a file was lost? If box3 is lost, and box4 is then really renamed
-  to box3, the ticket's fourth refusal calls that entry false. It's refused, as the ticket says. An
-  earlier line such as `moved box3 -> lost/box3` gets past that, and box3's files are then missing.
+- What should `check` do if `--ignore` covers a file that the page recorded, as when an old page has a
+  Thumbs.db? The ticket says that the file isn't read, and calling it missing would break rule 2. So if a
+  good list shows such a file, the check is refused, as it is for a ledger's `added`. Reading the file
+  after all would let such a page serve, but then clutter could change a report.
 
 ## Rules that must always hold
 1. No file's groups are all covered by the groups of as many other files as the tolerance allows.
@@ -22,18 +23,32 @@
 12. Whatever a ledger says, it can't hide damage: INTACT means that each recorded file was matched by a
     file of its own.
 13. With a true ledger, moves use none of the tolerance: the same files are blamed as if nothing had moved.
+14. Clutter that appears under an ignored name changes no page, list, report or exit code.
+15. Without `--ignore`, no name is passed over.
 
-With a ledger, the archive's names in these rules and those below are the traced names.
+With a ledger, the archive's names in these rules and those below are the traced names. Ignoring comes
+before tracing, so a file that's moved to an ignored name has left the archive, and is missing.
 
 ## Other rules
 - Files are numbered by the byte order of their paths.
 - Hidden files count, and so do the files in hidden folders. Empty folders, times, owners and modes don't.
+- `--ignore NAME` passes over whatever has that name, of any kind and at any depth, with all that's in it.
+  It isn't opened, read, numbered, listed or counted. The archive's own folder is never ignored.
+  - NAME is matched whole, byte for byte. It's the next argument, even if that begins with a dash. One
+    that matches nothing gets no warning.
+  - A NAME that's empty, `.` or `..`, or has a slash, stops the command with exit code 2, before the page
+    is read.
+  - It goes by present names. An entry of a ledger that covers only ignored files covers no file, and a
+    file that only traces to an ignored name isn't ignored.
+  - If a good list has a name that's ignored, or is in an ignored folder, and no file traces to it,
+    `check` gives the first such name and stops with exit code 2, whether or not that file is still there.
 - A pipe, socket or device counts by its name alone, and isn't read.
-- `record` prints no page if the archive is empty, or if any file can't be read.
+- `record` prints no page if the archive is empty or has only ignored files, or if any file can't be read.
 - A page that needs more than one sheet is printed whole, with a warning.
 - Any command stops with exit code 2 if its standard output or error is redirected into the archive.
   It reads no page, list or ledger then. Its message still goes to standard error, wherever that leads.
-- A folder that can't be listed stops any command, with exit code 2.
+  By rule 7, that goes for output under an ignored name too.
+- A folder that can't be listed stops any command, with exit code 2, unless it's ignored.
 - A file is also missing if a folder has taken its place, or a file or a link has taken its folder's.
 - In `check`, a missing or unreadable file counts toward the tolerance. An added one doesn't.
 - An unreadable file makes the result inconclusive. Within the tolerance, the files that did change are
@@ -42,7 +57,8 @@ With a ledger, the archive's names in these rules and those below are the traced
 - Every line of a page that fails its check is reported in one run.
 - A `--list` is read and tested on every run whose page is good. It isn't read after a bad page.
   - If the archive's names match the page, a list that doesn't match or can't be read gets one line on
-    standard error, which advises making a new one. A good list gets none.
+    standard error, which advises making a new one. A good list gets none. The advised command ends
+    with `--ledger` and then `--ignore`, each if it was given.
   - If the names differ, a list that doesn't match is passed over with a warning, and one that can't be
     read stops the command with exit code 2.
   - If the archive can't be listed, the ledger is refused, or a file goes missing while it's being
@@ -60,13 +76,14 @@ With a ledger, the archive's names in these rules and those below are the traced
 - Each name in the archive is traced back through the ledger, from its last entry to its first.
   - An entry that covers no file gets a warning, even if the run is then refused.
   - Files that are set aside aren't read, can't clash, and aren't counted in a report that the names differ.
-  - A recorded file is only read from the file that traces to its name. If none does, it's missing.
+  - A recorded file is only read from the file that traces to its name. If none does, it's missing. A
+    ledger has no entry for a lost file.
   - The report's last line counts a file as moved if it was found under another name, even if it changed
     or can't be read. It doesn't count one that was moved back, is missing or was never recorded.
 - After a bad page, these stop a command with exit code 2, in this order, before any file is read: a
   ledger that can't be read, malformed lines, an archive that can't be listed, two files that trace to one
-  name, and the first entry that a good list shows to be false. That last is only looked for if the traced
-  names differ from the page's.
+  name, the first entry that a good list shows to be false, and a recorded file that it shows to be
+  ignored. The last two are only looked for if the traced names differ from the page's.
 - No name can control the terminal. In a report or a list, each byte of a control character, a line or
   paragraph separator, a mark of text direction, a backslash or invalid UTF-8 is written as `\xNN`.
 - The page's date is in UTC.
