@@ -15,6 +15,9 @@ const batches_per_core = 64
 // A file's path below the archive's folder. It needn't be UTF-8.
 pub type Name = List<u8>
 
+// Names without a slash. A file or folder that has one as its own is passed over, at any depth.
+pub type Ignored = Set<List<u8>>
+
 pub type Reading = digest(Sum) | unread(FsError)
 
 pub fn Reading.digest_or_none(self) -> Sum? {
@@ -26,22 +29,27 @@ pub fn Reading.digest_or_none(self) -> Sum? {
 // Whether nothing is known of the file. Unlike one that's gone, it may be unchanged.
 pub fn Reading.is_unreadable(self) -> Bool { self is :unread(reason) and reason is not :missing }
 
-// Returns everything but the folders, in byte order. A file's index is its place in this list.
-pub fn list_names(folder: io.Folder) -> List<Name> {
+// Returns everything but the folders and what's ignored, in byte order. A file's index is its place
+// in this list.
+pub fn list_names(folder: io.Folder, ignored: Ignored) -> List<Name> {
   claim if succeeds { result.is_sorted() }
 
   var names = List<Name>()
   file_trees.walk_in(folder, entry => {
-    // No name, hidden or not, keeps a folder from being entered or a file from being counted.
-    claim if succeeds { result is :enter }
-    claim if entry.event is :found(kind) and kind is not :folder {
+    // Only an ignored name keeps a folder from being entered or a file from being counted.
+    claim if succeeds {
+      if ignored.has(entry.name) { result is :skip } else { result is :enter }
+    }
+
+    claim if entry.event is :found(kind) and kind is not :folder and not ignored.has(entry.name) {
       succeeds and names == old names + [entry.relative_path]
     } else {
       names == old names
     }
 
-    claim fails == (entry.event is :failed(_))
+    claim fails == (entry.event is :failed(_) and not ignored.has(entry.name))
 
+    if ignored.has(entry.name) { return :skip }
     match entry.event {
       :found(:folder) | :leaving(_) => {}
       :found(_) => names.push(entry.relative_path)

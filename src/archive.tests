@@ -4,13 +4,18 @@ with Fs, Disk, FileInfo, FileControl = FakeDisk.new()
 
 fn readings() -> List<Reading> {
   folder = io.Folder.open_to_read("archive")
-  read_all(folder, list_names(folder), none)
+  read_all(folder, list_names(folder, Set()), none)
+}
+
+fn names_without(ignored: [Text]) -> List<Text> {
+  folder = io.Folder.open_to_read("archive")
+  list_names(folder, Set.of(ignored.map(name => concat([name])))).map(name => name.utf8_lossy())
 }
 
 test "files are numbered in the byte order of their whole paths" {
   for name in ["b", "a/z", "a.txt", ".hidden", "B"] { Fs.files["archive/{name}"] = [] }
   io.make_folders("archive/empty")
-  names = list_names(io.Folder.open_to_read("archive"))
+  names = list_names(io.Folder.open_to_read("archive"), Set())
   expect names.map(name => name.utf8_lossy()) == [".hidden", "B", "a.txt", "a/z", "b"]
 }
 
@@ -36,12 +41,15 @@ const often_ignored: List<Text> = [
   "a\nb",
 ]
 
-test "no name keeps a file or a folder from counting, at any depth" {
+test "no name keeps a file or a folder from counting, at any depth, unless it's ignored" {
   name = each(often_ignored)
   above = "box/".repeat(each(0, 1, 70))
   paths = ["{above}{name}/{name}/{name}", "{above}{name}/deed", "{above}z/{name}"].sorted()
   for path in paths { Fs.files["archive/{path}"] = [] }
-  expect list_names(io.Folder.open_to_read("archive")).map(found => found.utf8_lossy()) == paths
+  expect list_names(io.Folder.open_to_read("archive"), Set()).map(found => found.utf8_lossy())
+    == paths
+  expect names_without([name]) == []
+  expect names_without(often_ignored.filter(other => other != name)) == paths
 }
 
 // The digests in this file come from Python's hashlib.
@@ -68,7 +76,7 @@ test "every byte counts, at the edges of the buffer" {
 test "batches keep the files in order" {
   for number in 0..2049 { Fs.files["archive/{number}"] = "{number}".bytes }
   folder = io.Folder.open_to_read("archive")
-  names = list_names(folder)
+  names = list_names(folder, Set())
   var buffer = [u8(0); 3]
   expect read_all(folder, names, none)
     == List.filled_by(names.size, file => read_one(folder, file, names[file], edit buffer))
@@ -86,11 +94,27 @@ test "a folder that can't be listed isn't passed over" {
   expect readings() fails io.Error { reason: :denied, .. }
 }
 
+test "unless it's ignored, and then its neighbors still count" {
+  for name in ["a", "box/a", "box/locked/a", "box/z", "locked/a", "z"] {
+    Fs.files["archive/{name}"] = []
+  }
+
+  Fs.denied = ["archive/locked", "archive/box/locked"]
+  expect names_without(["locked"]) == ["a", "box/a", "box/z", "z"]
+}
+
+test "an ignored folder is passed over even if the walk can't look at it" {
+  for name in ["a", "box/lost+found/a"] { Fs.files["archive/{name}"] = [] }
+  file_details.chmod("archive/box", 0o400)
+  expect names_without([]) fails io.Error { reason: :denied, .. }
+  expect names_without(["lost+found"]) == ["a"]
+}
+
 // The system gives the same error for a disk that has come unplugged as it does for a socket.
 test "a plain file that won't open isn't taken for a pipe or a device" {
   Fs.files["archive/a"] = "deed".bytes
   folder = io.Folder.open_to_read("archive")
-  names = list_names(folder)
+  names = list_names(folder, Set())
   Disk.open.answer_next(:failed(:not_file))
   expect read_all(folder, names, none) == [:unread(:not_file)]
 }
@@ -122,7 +146,7 @@ test "every entry is found, and just those that are gone are missing" (before: T
   io.make_folders("archive")
   folder = io.Folder.open_to_read("archive")
   recorded = plant(before, "top")
-  expect list_names(folder) == recorded
+  expect list_names(folder, Set()) == recorded
 
   io.remove_tree("archive/top")
   present = plant(after, "top")

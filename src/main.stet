@@ -2,9 +2,10 @@
 import cli
 import cores
 import io
+import system
 import tasks
 import time
-import ./archive { Name, Reading }
+import ./archive { Ignored, Name, Reading }
 import ./design { Design }
 import ./diagnosis
 import ./ledger
@@ -37,23 +38,40 @@ spec fn Command.ledger_file(self) -> Path? {
   }
 }
 
+fn Command.ignored(self) -> Ignored {
+  given = match self {
+    :record(_, options) => options.ignore
+    :check(_, _, options) => options.ignore
+    :list(_, options) => options.ignore
+  }
+
+  Set.of(given.map(name => system.raw_name_bytes(name.text())))
+}
+
+type OwnNames = List<cli.AnyText>
+  where it.all(name => name.text() is not ("" | "." | "..") and not name.text().has('/')),
+    "NAME can't be empty, . or .., or have a slash"
+
 data RecordOptions {
   tolerance: Tolerance = 3,  // how many changed files the page can name
+  ignore: OwnNames,          // pass over every file and folder of this name
 }
 
 data CheckOptions {
   list: cli.File?,    // what `list` printed, so that missing and added files can be named
   ledger: cli.File?,  // what has been moved or added since the page was printed
+  ignore: OwnNames,   // pass over every file and folder of this name
 }
 
 data ListOptions {
   ledger: cli.File?,  // what has been moved or added, so that the recorded names are printed
+  ignore: OwnNames,   // pass over every file and folder of this name
 }
 
 Command is cli.Cli
-CheckOptions is cli.Cli
-ListOptions is cli.Cli
-RecordOptions is cli.Cli { tolerance as "-t --tolerance" }
+CheckOptions is cli.Cli { ignore as "--ignore NAME" }
+ListOptions is cli.Cli { ignore as "--ignore NAME" }
+RecordOptions is cli.Cli { tolerance as "-t --tolerance", ignore as "--ignore NAME" }
 
 table Outcome  | exit_code: u8 {
   success      | 0
@@ -136,22 +154,22 @@ fn run(command: Command) -> Outcome {
   }
 
   // Files are read and reported where the ledger that was given leads, if there is one.
-  claim before open_archive(_, ledger_file) { ledger_file == command.ledger_file() }
+  claim before open_archive(_, ledger_file, _) { ledger_file == command.ledger_file() }
   claim before archive.read_all(_, _, moves) {
     if command is :record(_, _) {
       moves is none
     } else {
-      any open_archive(_, _) returned opened { identical(moves, opened.1.moves) }
+      any open_archive(_, _, _) returned opened { identical(moves, opened.1.moves) }
     }
   }
 
   claim before report.findings(_, _, _, _, _, moves) {
-    any open_archive(_, _) returned opened { identical(moves, opened.1.moves) }
+    any open_archive(_, _, _) returned opened { identical(moves, opened.1.moves) }
   }
 
   // Every other name in the archive is reported as added.
   claim before report.findings(_, _, names, _, added, _) {
-    any open_archive(_, _) returned opened { opened.1.are_additions(names, added) }
+    any open_archive(_, _, _) returned opened { opened.1.are_additions(names, added) }
   }
 
   // The findings are only withheld if the page is bad, or no names at hand are the page's.
@@ -163,7 +181,7 @@ fn run(command: Command) -> Outcome {
 
   claim before report.different_names(used, _) {
     page.read returned used
-      and (any open_archive(_, _) returned opened { not used.has_names(opened.1.names) })
+      and (any open_archive(_, _, _) returned opened { not used.has_names(opened.1.names) })
       and every io.read(_, _) returned typed {
         not (roster.read(typed) is some(names) and used.has_names(names))
       }
@@ -196,14 +214,14 @@ fn run(command: Command) -> Outcome {
 
   // If the archive has the page's names, the findings are made from those, and not from a list.
   claim before report.findings(used, _, names, _, _, _) {
-    every open_archive(_, _) returned opened {
+    every open_archive(_, _, _) returned opened {
       not used.has_names(opened.1.names) or names == opened.1.names
     }
   }
 
   // It reads the folder and the page that it was given.
   claim before io.Folder.open_to_read(path) { path == command.folder() }
-  claim before archive.list_names(folder) { io.Folder.open_to_read(_) returned folder }
+  claim before archive.list_names(folder, _) { io.Folder.open_to_read(_) returned folder }
   claim before archive.read_all(folder, _, _) { io.Folder.open_to_read(_) returned folder }
   claim before page.read(typed) {
     command is :check(_, page_file, _) and any io.reader_or_stdin(path) returned input {
@@ -272,7 +290,7 @@ fn run(command: Command) -> Outcome {
   // A page that can't be read is reported as such, before the ledger or the archive is looked at.
   claim before read_ledger(_) { command is not :check(_, _, _) or page.read returned _ }
   claim if succeeds { (result.exit_code == 4) == (page.read failed _) }
-  claim before archive.list_names(_) { page.read never failed _ }
+  claim before archive.list_names(_, _) { page.read never failed _ }
   claim before io.Folder.open_to_read(_) { command is not :check(_, _, _) or page.read returned _ }
 
   // All the damage that was found is printed.
@@ -304,7 +322,7 @@ fn run(command: Command) -> Outcome {
   }
 
   claim before Page.new(_, _, names, digests) {
-    archive.list_names(_) returned names
+    archive.list_names(_, _) returned names
       and archive.read_all(_, names, _) returned digests.map(Reading.digest)
   }
 
@@ -326,7 +344,7 @@ fn run(command: Command) -> Outcome {
   }
 
   claim before roster.print(names) {
-    any open_archive(_, _) returned opened { names == opened.1.names }
+    any open_archive(_, _, _) returned opened { names == opened.1.names }
   }
 
   // A command fails exactly when input that it needs can't be read, or its output can't be written.
@@ -342,9 +360,11 @@ fn run(command: Command) -> Outcome {
   // There's one pass over the files' contents.
   claim archive.read_all.calls.size <= 1
 
+  ignored = command.ignored()
   match command {
-    :record(folder, options) => record(io.Folder.open_to_read(folder.path()), options.tolerance)
-    :list(folder, options) => list(folder.path(), options.ledger?.path())
+    :record(folder, options) =>
+      record(io.Folder.open_to_read(folder.path()), options.tolerance, ignored)
+    :list(folder, options) => list(folder.path(), options.ledger?.path(), ignored)
     :check(folder, page_file, options) => {
       typed = io.reader_or_stdin(page_file.path()).read_all()
       recorded = page.read(typed) catch e {
@@ -356,14 +376,14 @@ fn run(command: Command) -> Outcome {
         return :bad_page
       }
 
-      check(folder.path(), recorded, options.list?.path(), options.ledger?.path())
+      check(folder.path(), recorded, options.list?.path(), options.ledger?.path(), ignored)
     }
   }
 }
 
 spec fn are_names_the_same() -> Bool {
   any page.read(_) returned recorded {
-    any open_archive(_, _) returned opened { recorded.has_names(opened.1.names) }
+    any open_archive(_, _, _) returned opened { recorded.has_names(opened.1.names) }
   }
 }
 
@@ -392,8 +412,8 @@ spec fn has_fault(fault: ListFault) -> Bool {
   }
 }
 
-fn record(folder: io.Folder, tolerance: Tolerance) -> Outcome {
-  names = archive.list_names(folder)
+fn record(folder: io.Folder, tolerance: Tolerance, ignored: Ignored) -> Outcome {
+  names = archive.list_names(folder, ignored)
   if names.is_empty() {
     warn("the archive has no files")
     return :couldnt_run
@@ -419,14 +439,20 @@ fn record(folder: io.Folder, tolerance: Tolerance) -> Outcome {
   :success
 }
 
-fn list(archive_path: Path, ledger_file: Path?) -> Outcome {
-  (_, surveyed) = open_archive(archive_path, ledger_file)
+fn list(archive_path: Path, ledger_file: Path?, ignored: Ignored) -> Outcome {
+  (_, surveyed) = open_archive(archive_path, ledger_file, ignored)
   io.write_stdout(roster.print(surveyed.names))
   :success
 }
 
-fn check(archive_path: Path, recorded: Page, list_file: Path?, ledger_file: Path?) -> Outcome {
-  (folder, surveyed) = open_archive(archive_path, ledger_file) catch e {
+fn check(
+  archive_path: Path,
+  recorded: Page,
+  list_file: Path?,
+  ledger_file: Path?,
+  ignored: Ignored,
+) -> Outcome {
+  (folder, surveyed) = open_archive(archive_path, ledger_file, ignored) catch e {
     if test_list(recorded, list_file) is some(fault) { warn_of_list(fault) }
     fail e
   }
@@ -465,10 +491,10 @@ fn check(archive_path: Path, recorded: Page, list_file: Path?, ledger_file: Path
   :inconclusive
 }
 
-fn open_archive(path: Path, ledger_file: Path?) -> (io.Folder, Survey) {
+fn open_archive(path: Path, ledger_file: Path?, ignored: Ignored) -> (io.Folder, Survey) {
   // The names are those that the walk found, traced through the ledger if there is one.
   claim if succeeds {
-    any archive.list_names(_) returned present {
+    any archive.list_names(_, _) returned present {
       match ledger_file {
         some(file) => any read_ledger(asked) returned entries {
           asked == file and any tracing.trace(used, walked) returned traced {
@@ -485,7 +511,7 @@ fn open_archive(path: Path, ledger_file: Path?) -> (io.Folder, Survey) {
   // The ledger comes first, since the walk may take minutes.
   given = if ledger_file is some(file) { read_ledger(file) } else { none }
   folder = io.Folder.open_to_read(path)
-  present = archive.list_names(folder)
+  present = archive.list_names(folder, ignored)
   entries = given else return (folder, Survey.without_ledger(present))
 
   traced = tracing.trace(entries, present)

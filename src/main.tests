@@ -927,3 +927,109 @@ test "whatever fails, a check with a ledger gives the true verdict or none" with
       or (found.exit_code, found.stdout) == (truth.exit_code, truth.stdout)
   })
 }
+
+// Runs a scene on a machine whose archive has four files in each of box1, box2 and box3, and a page
+// that was printed for them at tolerance 1. The clutter came later.
+fn with_clutter(clutter: [Str], scene: fn()) {
+  scenarios.run(main, autostart: false, () => {
+    for box in ["box1", "box2", "box3"] {
+      for number in 1..=4 {
+        write_file("deeds/{box}/{number}.txt", "deed {number} of {box}\n")
+      }
+    }
+
+    write_file("page.txt", page_before_clutter)
+    save_list()
+    for name in clutter { write_file("deeds/{name}", "clutter") }
+    scene()
+  })
+}
+
+const page_before_clutter = """
+  001 onepage format 1 recorded 2027-01-08                               08b79420
+  002 files 12 names 9fa3f19ac7ec8793                                    5eaaf95e
+  003 tolerance 1 field 4 degree 1 groups 7                              bbc8d17e
+  004 b6d38f197a 401ec2ee01 72583f09d9 8cd5f56bcd c41b13c03b 406df20bee  31cd051e
+  005 f19780b0f8                                                         821efe52
+  006 end seal 307865bc95c8ddc2                                          6e7a8f44
+  """
+
+test "files and folders of an ignored name are passed over, and damage isn't" with scenarios {
+  with_clutter(["@eaDir/index", "box2/@eaDir/3.txt/small.jpg", "box3/@eaDir"], () => {
+    expect page.read(run_command("record deeds -t 1 --ignore @eaDir").stdout).sums
+      == page.read(page_before_clutter).sums
+    write_file("deeds/box2/3.txt", "damaged\n")
+    expect run_command("check deeds page.txt --ignore @eaDir")
+      == verdict(1, ["CHANGED: 1 of 12 files", "changed 7 box2/3.txt"])
+  })
+}
+
+test "an ignored name is matched whole, with no wildcards or escapes" with scenarios {
+  others = ["box2/thumbs.db", "box3/Thumbs.db.bak", "box3/old Thumbs.db"]
+  with_clutter(["box1/Thumbs.db", "box1/*.bak", others[0], others[1], others[2]], () => {
+    more = each("", `--ignore '\x74humbs.db'`, "--ignore Thumbs --ignore Thumbs.db")
+    expect run_command("{check_with_list} --ignore Thumbs.db --ignore '*.bak' {more}")
+      == verdict(1, [
+        "CHANGED: 0 of 12 files, and 3 added",
+        "added box2/thumbs.db",
+        "added box3/Thumbs.db.bak",
+        "added box3/old Thumbs.db",
+      ])
+  })
+}
+
+test "ignored files aren't counted when the names differ" with scenarios {
+  with_clutter([".DS_Store", "box1/.DS_Store", "box2/note.txt"], () => {
+    expect run_command("check deeds page.txt --ignore .DS_Store") == verdict(3, [
+      "INCONCLUSIVE: files were added, removed or renamed (the page has 12, and the archive 13)",
+    ])
+  })
+}
+
+test "a ledger doesn't see ignored files" with scenarios {
+  with_clutter(["box01/Thumbs.db", "box2/Thumbs.db", "inbox/Thumbs.db", "inbox/new.txt"], () => {
+    move_box("box1", "box01")
+    write_file("ledger.txt", "moved box1 -> box01\nadded box2/Thumbs.db\nadded inbox\n")
+    expect run_command("{check_with_ledger} --ignore Thumbs.db") == CommandResult {
+      ..verdict(0, ["INTACT: no change in 12 files", "ledger: 4 moved, 1 added"]),
+      stderr: "onepage: ledger line 2 covers no file\n",
+    }
+  })
+}
+
+test "the archive's own folder is never ignored" with scenarios {
+  scenarios.run(main, autostart: false, () => {
+    for name in [
+      ".DS_Store", "a.txt", "box/.DS_Store", "box/b.txt", "box/deeds/c.txt", "deeds.txt",
+    ] {
+      write_file("deeds/{name}", "x")
+    }
+
+    expect run_command("list deeds --ignore deeds --ignore .DS_Store")
+      == verdict(0, ["1 a.txt", "2 box/b.txt", "3 deeds.txt"])
+  })
+}
+
+test "any name that a file can have can be ignored" with scenarios {
+  name = each("-x", "--list", "...", " ", "a,b", "a=b", `a\b`)
+  with_clutter([name], () => {
+    expect run_command("check deeds page.txt --ignore '{name}'")
+      == verdict(0, ["INTACT: no change in 12 files"])
+  })
+}
+
+test "any other is refused" with scenarios {
+  with_clutter(["box/Thumbs.db"], () => {
+    command = each("list deeds", "record deeds", "check deeds page.txt")
+    name = each("box/Thumbs.db", "", ".", "..", "/", "box/")
+    found = run_command("{command} --ignore Thumbs.db --ignore '{name}'")
+    expect found.exit_code == 2 and found.stdout == "" and found.stderr.contains("--ignore")
+  })
+}
+
+test "record refuses an archive with nothing but ignored files" with scenarios {
+  scenarios.run(main, autostart: false, () => {
+    for name in ["Thumbs.db", "box/Thumbs.db"] { write_file("deeds/{name}", "x") }
+    expect run_command("record deeds --ignore Thumbs.db") == refusal(2, "the archive has no files")
+  })
+}
