@@ -203,12 +203,13 @@ fn run(command: Command) -> Outcome {
 
   // What's said of a list is so.
   claim before warn_of_list(fault) { has_fault(fault) }
-  claim before advise_new_list(fault, _) { has_fault(fault) }
+  claim before advise_new_list(fault, _, _) { has_fault(fault) }
 
   // A new list is only advised if the archive has the page's names, and none has gone since.
-  claim before advise_new_list(_, has_ledger) {
+  claim before advise_new_list(_, has_ledger, is_ignoring) {
     are_names_the_same()
       and has_ledger == (command.ledger_file() is not none)
+      and is_ignoring == not command.ignored().is_empty()
       and any archive.read_all(_, _, _) returned readings { not readings.has(:unread(:missing)) }
   }
 
@@ -466,7 +467,7 @@ fn check(
       if readings.has(:unread(:missing)) {
         warn_of_list(fault)
       } else {
-        advise_new_list(fault, moves is not none)
+        advise_new_list(fault, moves is not none, not ignored.is_empty())
       }
     }
 
@@ -564,10 +565,13 @@ fn warn_of_list(fault: ListFault) {
 
 // This is only for names that match the page. Once they differ, a new list would replace the only
 // record of the old ones.
-fn advise_new_list(fault: ListFault, has_ledger: Bool) {
+fn advise_new_list(fault: ListFault, has_ledger: Bool, is_ignoring: Bool) {
   claim io.print_error.calls.size == 1
 
-  command = if has_ledger { "onepage list --ledger" } else { "onepage list" }
+  var command = "onepage list"
+  if has_ledger { command.add(" --ledger") }
+  if is_ignoring { command.add(" --ignore") }
+
   advice = "make a new one with `{command}` while the names still match"
   match fault {
     :mismatched => warn("the list doesn't match the page; {advice}")

@@ -1033,3 +1033,25 @@ test "record refuses an archive with nothing but ignored files" with scenarios {
     expect run_command("record deeds --ignore Thumbs.db") == refusal(2, "the archive has no files")
   })
 }
+
+test "a new list is advised with --ignore, after any --ledger" with scenarios {
+  with_clutter([".DS_Store", "box1/.DS_Store", "box2/Thumbs.db", "box3/scans/Thumbs.db"], () => {
+    ignoring = "--ignore .DS_Store --ignore Thumbs.db --ignore desktop.ini"
+    write_file("names.txt", "1 box1/1.txt\n")
+    expect run_command("check deeds page.txt {ignoring} --list names.txt") == CommandResult {
+      stdout: "INTACT: no change in 12 files\n",
+      stderr: "onepage: the list doesn't match the page;"
+        + " make a new one with `onepage list --ignore` while the names still match\n",
+    }
+
+    write_file("ledger.txt", "")
+    remove_file("names.txt")
+    expect run_command("{check_with_list} {ignoring} --ledger ledger.txt").stderr
+      == "onepage: can't read the list names.txt: no such file or folder;"
+        + " make a new one with `onepage list --ledger --ignore` while the names still match\n"
+
+    write_file("names.txt", run_command("{list_with_ledger} {ignoring}").stdout)
+    expect run_command("{check_with_both} {ignoring}")
+      == verdict(0, ["INTACT: no change in 12 files", "ledger: 0 moved, 0 added"])
+  })
+}
