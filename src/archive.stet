@@ -63,6 +63,15 @@ pub fn list_names(folder: io.Folder, ignored: Ignored) -> List<Name> {
   names
 }
 
+// Returns the first recorded name whose file would have to be looked for among what's ignored.
+pub fn first_ignored(recorded: [Name], moves: Moves?, ignored: Ignored) -> Name? {
+  if ignored.is_empty() { return none }
+  recorded.first_where(name => {
+    place = place_of(moves, name) else name[..]
+    place.split('/').any(part => ignored.has(part))
+  })
+}
+
 // Reads the files on all cores. Batches spread the cost of handing out work over many small files,
 // and are smaller where there are few files, so that no core is left with all the large ones.
 pub fn read_all(folder: io.Folder, names: [Name], moves: Moves?) -> List<Reading> {

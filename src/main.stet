@@ -87,6 +87,9 @@ type ListFault = mismatched | unreadable(io.Error)
 // An entry of the ledger that the recorded names show to be false.
 type FalseEntry { line: Int }
 
+// A recorded file that `--ignore` covers. It can't be read or blamed, so there's no verdict.
+type IgnoredFile { name: Name }
+
 fn main() -> u8 {
   claim never uses files except [files.read]
   claim never uses Stdout except [run, cli.read, cli.report]
@@ -116,6 +119,7 @@ fn main() -> u8 {
           + " {roster.escape(clash.origin)}"
       )
       FalseEntry(entry) => warn_of_lines([entry.line], "covers a recorded file")
+      IgnoredFile(file) => warn("--ignore covers the recorded file {roster.escape(file.name)}")
     }
 
     Outcome.couldnt_run
@@ -348,11 +352,13 @@ fn run(command: Command) -> Outcome {
     any open_archive(_, _, _) returned opened { names == opened.1.names }
   }
 
-  // A command fails exactly when input that it needs can't be read, or its output can't be written.
+  // A command fails exactly when input that it needs is refused or can't be read, or its output
+  // can't be written.
   claim fails
     == (io.Folder.open_to_read failed _
       or archive.list_names failed _
       or is_ledger_refused()
+      or archive.first_ignored returned some(_)
       or io.reader_or_stdin failed _
       or io.Reader.read_all failed _
       or (are_names_different() and is_list_unreadable())
@@ -480,6 +486,8 @@ fn check(
       if moves is some(known) and tracing.first_false_line(known.entries, listed) is some(line) {
         fail FalseEntry { line }
       }
+
+      if archive.first_ignored(listed, moves, ignored) is some(name) { fail IgnoredFile { name } }
 
       added = surveyed.additions(listed)
       return compare(recorded, listed, archive.read_all(folder, listed, moves), added, moves)

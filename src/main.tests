@@ -1055,3 +1055,44 @@ test "a new list is advised with --ignore, after any --ledger" with scenarios {
       == verdict(0, ["INTACT: no change in 12 files", "ledger: 0 moved, 0 added"])
   })
 }
+
+test "a recorded file that's ignored is neither read nor blamed" with scenarios {
+  (name, covered) = each(("3.txt", "box1/3.txt"), ("box2", "box2/1.txt"))
+  with_clutter([], () => {
+    match each(0..3) {
+      0 => {}
+      1 => write_file("deeds/{covered}", "damaged")
+      else => remove_file("deeds/{covered}")
+    }
+
+    write_file("ledger.txt", "")
+    expect run_command("{each(check_with_list, check_with_both)} --ignore {name}")
+      == refusal(2, "--ignore covers the recorded file {covered}")
+    expect run_command("check deeds page.txt --ignore {name}").exit_code == 3
+  })
+}
+
+test "a file that only traces to an ignored name is still checked" with scenarios {
+  with_clutter([], () => {
+    move_box("box1", "box01")
+    write_file("deeds/box1/1.txt", "clutter")
+    write_file("ledger.txt", "moved box1 -> box01")
+    expect run_command("{check_with_both} --ignore box1")
+      == verdict(0, ["INTACT: no change in 12 files", "ledger: 4 moved, 0 added"])
+
+    remove_file("deeds/box2/1.txt")
+    expect run_command("{check_with_both} --ignore box1")
+      == verdict(1, ["CHANGED: 1 of 12 files", "missing 5 box2/1.txt", "ledger: 4 moved, 0 added"])
+  })
+}
+
+test "a file that's moved to an ignored name is missing" with scenarios {
+  with_clutter([], () => {
+    move_file("box1/2.txt", "lost+found/2.txt")
+    write_file("ledger.txt", "moved box1/2.txt -> lost+found/2.txt")
+    expect run_command("{check_with_both} --ignore lost+found") == CommandResult {
+      ..verdict(1, ["CHANGED: 1 of 12 files", "missing 2 box1/2.txt", "ledger: 0 moved, 0 added"]),
+      stderr: "onepage: ledger line 1 covers no file\n",
+    }
+  })
+}
