@@ -1096,3 +1096,47 @@ test "a file that's moved to an ignored name is missing" with scenarios {
     }
   })
 }
+
+// A file at the top of the archive or in a folder, which may be new or have a lost file's name.
+type Clutter { above: Spot?, is_in_folder: Bool }
+
+fn Clutter.name(self) -> Text {
+  above: Text = if @above is some(spot) { "{spot.name()}/" } else { "" }
+  "{above}{if @is_in_folder { "lost+found/box1/1.txt" } else { "Thumbs.db" }}"
+}
+
+test "clutter under an ignored name changes no page, list, report or exit code" (
+  clutter: List<Clutter>,
+  steps: List<(Step, Bool)>,
+  harm: Harm?,
+) with scenarios {
+  with_boxes(() => {
+    save_list()
+    if harm is some(done) { do_harm(done) }
+    var names = names_in_boxes(), typed = ""
+    for (step, is_taken) in steps {
+      if not is_taken or take_step(step, edit names) { typed.add(step.line()) }
+    }
+
+    copy_to_later(names)
+    write_file("ledger.txt", typed)
+    commands = [
+      "record deeds",
+      "list deeds",
+      list_with_ledger,
+      check_with_list,
+      check_with_both,
+    ].map(command => command.replace("deeds", "later"))
+    before = commands.map(command => run_command(command))
+
+    files = names.filter(name => read_file("later/{name}") is not none)
+    for piece in clutter {
+      if not files.any(file => is_under(piece.name(), file)) {
+        write_file("later/{piece.name()}", "clutter")
+      }
+    }
+
+    expect commands.map(command => run_command("{command} --ignore Thumbs.db --ignore lost+found"))
+      == before
+  })
+}

@@ -103,7 +103,9 @@ pub fn findings(
     add_line(edit report, "added {roster.escape(name)}")
   }
 
-  if moves is some(known) { add_line(edit report, ledger_line(known, names, readings)) }
+  if moves is some(known) {
+    add_line(edit report, ledger_line(count_moved(moves, names, readings), known.set_aside()))
+  }
 
   report
 }
@@ -125,15 +127,20 @@ fn entry_of(file: Size, name: Name, reading: Reading, moves: Moves?) -> Text {
   }
 }
 
-fn ledger_line(moves: Moves, names: [Name], readings: [Reading]) -> Text {
-  claim result.starts_with("ledger: ") and not result.has('\n')
-
+// `moves` stays optional, since wrapping it for `new_name` would copy it all for each file.
+fn count_moved(moves: Moves?, names: [Name], readings: [Reading]) -> Int {
   var moved = 0
   for file, name in names {
     if new_name(moves, name, readings[file]) is not none { moved += 1 }
   }
 
-  "ledger: {moved.with_commas()} moved, {moves.set_aside().with_commas()} added"
+  moved
+}
+
+fn ledger_line(moved: Int, set_aside: Int) -> Text {
+  claim result.starts_with("ledger: ") and not result.has('\n')
+
+  "ledger: {moved.with_commas()} moved, {set_aside.with_commas()} added"
 }
 
 fn add_line(edit report: Text, line: Str) {

@@ -62,6 +62,14 @@ warning = (
 )
 assert run(0, "check", "archive", "page", "--list", "list", message=warning) == intact
 
+# Clutter in every folder isn't read or counted.
+clutter = [box / "Thumbs.db" for box in Path("archive").iterdir()]
+for path in clutter:
+    path.write_bytes(bytes(200_000))
+assert run(0, "check", "archive", "page", "--ignore", "Thumbs.db") == intact
+for path in clutter:
+    path.unlink()
+
 flip_last_bit(7)
 flip_last_bit(99_999)
 assert run(1, "check", "archive", "page") == [

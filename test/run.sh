@@ -51,6 +51,17 @@ for command in 'list archive' 'check archive page' 'record archive'; do
   rm archive/own
 done
 
+# Nor is it let in under an ignored name.
+expect_exit 2 sh -c '"$PROGRAM" list archive --ignore own > archive/own'
+expect_text err 'the output file is inside the archive'
+rm archive/own
+
+# An ignored name needn't be UTF-8, and may be a link's or a pipe's.
+expect_exit 0 "$PROGRAM" list archive --ignore "${odd_name#archive/}" --ignore deeds --ignore loop --ignore pipe
+echo '1 dangling' | diff - out
+expect_exit 0 "$PROGRAM" list archive --ignore "$(printf 'odd\n\376')" --ignore 'odd\x0a\xff'
+expect_text out 'odd\x0a\xff'
+
 # A copy is intact too, whatever its files' times and modes.
 cp -R archive copy
 chmod 400 copy/deeds/100
