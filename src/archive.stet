@@ -65,6 +65,10 @@ pub fn list_names(folder: io.Folder, ignored: Ignored) -> List<Name> {
 
 // Returns the first recorded name whose file would have to be looked for among what's ignored.
 pub fn first_ignored(recorded: [Name], moves: Moves?, ignored: Ignored) -> Name? {
+  claim (result is none) == every name in recorded {
+    every part in (place_of(moves, name) else name[..]).parts('/') { not ignored.has(part) }
+  }
+
   if ignored.is_empty() { return none }
   recorded.first_where(name => {
     place = place_of(moves, name) else name[..]

@@ -171,6 +171,20 @@ fn run(command: Command) -> Outcome {
     any open_archive(_, _, _) returned opened { identical(moves, opened.1.moves) }
   }
 
+  // The walk passes over the names that were given, and no others.
+  claim before archive.list_names(_, passed_over) { passed_over == command.ignored() }
+
+  // A list's names aren't read or blamed until none of their files has been found to be ignored.
+  claim before archive.read_all(_, names, moves) {
+    command is :record(_, _)
+      or are_names_the_same()
+      or any archive.first_ignored(listed, known, passed_over) returned none {
+        listed == names and identical(known, moves) and passed_over == command.ignored()
+      }
+  }
+
+  claim before archive.first_ignored(_, _, _) { are_names_different() and is_list_good() }
+
   // Every other name in the archive is reported as added.
   claim before report.findings(_, _, names, _, added, _) {
     any open_archive(_, _, _) returned opened { opened.1.are_additions(names, added) }
@@ -289,8 +303,11 @@ fn run(command: Command) -> Outcome {
     moves is none or are_names_the_same() or tracing.first_false_line returned none
   }
 
-  // A ledger that's refused stops the command before it reads a file or prints anything.
-  claim if is_ledger_refused() { archive.read_all never called and io.printed() == [] }
+  // A ledger that's refused stops the command before it reads a file or prints anything. So does a
+  // recorded file that's ignored.
+  claim if is_ledger_refused() or is_recorded_file_ignored() {
+    archive.read_all never called and io.printed() == []
+  }
 
   // A page that can't be read is reported as such, before the ledger or the archive is looked at.
   claim before read_ledger(_) { command is not :check(_, _, _) or page.read returned _ }
@@ -358,7 +375,7 @@ fn run(command: Command) -> Outcome {
     == (io.Folder.open_to_read failed _
       or archive.list_names failed _
       or is_ledger_refused()
-      or archive.first_ignored returned some(_)
+      or is_recorded_file_ignored()
       or io.reader_or_stdin failed _
       or io.Reader.read_all failed _
       or (are_names_different() and is_list_unreadable())
@@ -411,6 +428,8 @@ spec fn is_list_unreadable() -> Bool {
 spec fn is_ledger_refused() -> Bool {
   read_ledger failed _ or Survey.with_ledger failed _ or tracing.first_false_line returned some(_)
 }
+
+spec fn is_recorded_file_ignored() -> Bool { archive.first_ignored returned some(_) }
 
 spec fn has_fault(fault: ListFault) -> Bool {
   match fault {
