@@ -747,6 +747,30 @@ test "a move into an occupied folder is refused, if the list shows it" with scen
   })
 }
 
+test "a move onto a lost folder's name is refused, unless that's moved away first" with scenarios {
+  with_boxes(() => {
+    write_file("page.txt", run_command("record deeds -t 4").stdout)
+    save_list()
+    for number in 1..=4 { remove_file("deeds/box1/{number}.txt") }
+    move_box("box2", "box1")
+    write_file("ledger.txt", "moved box2 -> box1")
+    expect run_command(check_with_both) == refusal(2, "ledger line 1 covers a recorded file")
+
+    write_file("ledger.txt", "moved box1 -> lost/box1\nmoved box2 -> box1")
+    expect run_command(check_with_both) == CommandResult {
+      ..verdict(1, [
+        "CHANGED: 4 of 12 files",
+        "missing 1 box1/1.txt",
+        "missing 2 box1/2.txt",
+        "missing 3 box1/3.txt",
+        "missing 4 box1/4.txt",
+        "ledger: 4 moved, 0 added",
+      ]),
+      stderr: "onepage: ledger line 1 covers no file\n",
+    }
+  })
+}
+
 test "a damaged file can't be passed off as added" with scenarios {
   with_twelve_deeds(() => {
     save_list()
