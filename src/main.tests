@@ -1164,3 +1164,44 @@ test "clutter under an ignored name changes no page, list, report or exit code" 
       == before
   })
 }
+
+fn rename(from: Str, to: Str) {
+  main_host().run_function(() => io.Folder.open_to_edit(".").rename(from, to))
+}
+
+// Runs a command, and holds it up at this file or folder while something else happens.
+fn run_held_at(path: Str, command: Str, meanwhile: fn()) -> CommandResult {
+  expect main_host().edit_disk((edit disk) => disk.stall(path))
+  running = start_command(command)
+  wait(1s)
+  meanwhile()
+  _ = main_host().edit_disk((edit disk) => disk.stall(none))
+  exit_code = running.wait_for_exit(1m) else panic("the command didn't end")
+  CommandResult { exit_code, stdout: running.stdout(), stderr: running.stderr() }
+}
+
+const archive_changed = "the archive changed while it was being listed"
+
+test "a file or a folder that's moved during the listing isn't dropped" with scenarios {
+  with_boxes(() => {
+    save_list()
+    write_file("ledger.txt", "")
+    (from, to) = each(("box2", "box2-old"), ("box2/4.txt", "box1/5.txt"))
+    command = each("record deeds", "list deeds", check_with_both)
+    expect run_held_at("deeds/box10", command, () => rename("deeds/{from}", "deeds/{to}"))
+      == refusal(2, archive_changed)
+  })
+}
+
+test "clutter that appears while a deep tree is listed isn't a change" with scenarios {
+  scenarios.run(main, autostart: false, () => {
+    deep = "d/".repeat(70) + "deed"
+    for name in [deep, "d/z/deed"] { write_file("deeds/{name}", "deed") }
+    write_file("deeds/d/clutter", "")
+    expect run_held_at(
+      "deeds/{"d/".repeat(69)}d",
+      "list deeds --ignore clutter --ignore .DS_Store",
+      () => { rename("deeds/d/clutter", "deeds/d/.DS_Store") },
+    ) == verdict(0, ["1 {deep}", "2 d/z/deed"])
+  })
+}
