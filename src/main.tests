@@ -1,4 +1,5 @@
 // These tests run the real main on a simulated machine.
+import sim
 import server/scenarios {
   CommandResult, main_host, read_file, remove_file, run_command, start_command, wait, write_file,
 }
@@ -1169,13 +1170,17 @@ fn rename(from: Str, to: Str) {
   main_host().run_function(() => io.Folder.open_to_edit(".").rename(from, to))
 }
 
+fn stall(path: Text?) {
+  expect main_host().edit_disk((edit disk) => disk.stall(path)) or path is none
+}
+
 // Runs a command, and holds it up at this file or folder while something else happens.
 fn run_held_at(path: Str, command: Str, meanwhile: fn()) -> CommandResult {
-  expect main_host().edit_disk((edit disk) => disk.stall(path))
+  stall(path)
   running = start_command(command)
   wait(1s)
   meanwhile()
-  _ = main_host().edit_disk((edit disk) => disk.stall(none))
+  stall(none)
   exit_code = running.wait_for_exit(1m) else panic("the command didn't end")
   CommandResult { exit_code, stdout: running.stdout(), stderr: running.stderr() }
 }
@@ -1203,5 +1208,117 @@ test "clutter that appears while a deep tree is listed isn't a change" with scen
       "list deeds --ignore clutter --ignore .DS_Store",
       () => { rename("deeds/d/clutter", "deeds/d/.DS_Store") },
     ) == verdict(0, ["1 {deep}", "2 d/z/deed"])
+  })
+}
+
+// How many file operations a command gets through before the next change. One walk of the boxes
+// takes about twenty.
+type Gap = Int where 1 <= it <= 25
+
+// Runs `list`, and calls `change` with each gap's index once that gap has passed. Also returns each
+// list that was true meanwhile.
+fn list_with_gaps(
+  options: Str,
+  gaps: [Gap],
+  change: concurrent fn(Int),
+) -> (CommandResult, List<Text>) {
+  var lists: List<Text> = [true_list()]
+  found = run_held_at("deeds", "list deeds {options}", () => {
+    for index, gap in gaps {
+      (_, changed) = sim.pause_at_file_operation(
+        gap,
+        1m,
+        () => {
+          stall(none)
+          wait(1s)
+        },
+        _ => {
+          change(index)
+          now = true_list()
+          stall("deeds")
+          now
+        },
+      )
+      lists.push(changed else break)
+    }
+  })
+
+  (found, lists)
+}
+
+// What `list` should print now, by the library's own walk.
+fn true_list() -> Text {
+  found = main_host().run_function(() => io.walk("deeds", _ => true))
+  names = found
+    .filter(entry => entry.stat.kind is not :folder and not entry.name.ends_with("Thumbs.db"))
+    .map(entry => copy entry.name)
+  var text = ""
+  for file, name in names.sorted() { text.add("{file + 1} {name}\n") }
+  text
+}
+
+// The same file is moved each time, so that it can dodge several walks.
+type Change = move_deed(to: Part) | move_box(Part, to: Part) | add(Part) | lose(Part)
+
+fn make_change(change: Change) {
+  (from, to) = match change {
+    :move_deed(box) => (
+      "deeds/{true_list().words().first_where(word => word.ends_with("/deed")) else "nowhere"}",
+      "deeds/{box.name}/deed",
+    )
+    :move_box(box, other) => ("deeds/{box.name}", "deeds/{other.name}")
+    :add(box) => ("outside/new", "deeds/{box.name}/new")
+    :lose(box) => ("deeds/{box.name}/1.txt", "outside/lost")
+  }
+
+  is_possible = main_host().run_function(() => {
+    here = io.Folder.open_to_read(".")
+    here.exists(from) and not here.exists(to) and here.exists(to.cut_last('/').0)
+  })
+
+  if is_possible { rename(from, to) }
+}
+
+// Expects that `list` prints names that the archive had at one time, or says that it changed.
+fn expect_true_list(options: Str, changes: [(Gap, Change)]) {
+  with_boxes(() => {
+    write_file("deeds/box2/deed", "deed")
+    write_file("outside/new", "")
+    gaps = changes.map(((gap, _)) => gap)
+    (found, lists) = list_with_gaps(options, gaps, index => make_change(changes[index].1))
+    expect lists.any(stdout => found == CommandResult { stdout })
+      or (lists.size > 1 and found == refusal(2, archive_changed))
+  })
+}
+
+test "whenever a change comes, a list has names that the archive had together" with scenarios {
+  change: Change = each(
+    Change.move_deed(:box1),
+    Change.move_box(:box2, :attic),
+    Change.add(:box1),
+    Change.lose(:box2),
+  )
+  expect_true_list(each("", "--ignore Thumbs.db"), [(each(1..=25), change)])
+}
+
+test "so it does after any number of changes" (changes: List<(Gap, Change)>) with scenarios {
+  expect_true_list("", changes)
+}
+
+test "and while a file keeps moving to and fro" with scenarios {
+  (there, back) = (each(1..=25), each(1..=25))
+  round: List<(Gap, Change)> = [(there, :move_deed(:box1)), (back, :move_deed(:box2))]
+  expect_true_list("", List.filled(5, round).join([]))
+}
+
+test "however much clutter comes and goes, it isn't a change" (gaps: List<Gap>) with scenarios {
+  with_boxes(() => {
+    write_file("deeds/box1/Thumbs.db", "clutter")
+    (found, _) = list_with_gaps("--ignore Thumbs.db", gaps, index => {
+      boxes = ["box1", "box2"]
+      rename("deeds/{boxes[index % 2]}/Thumbs.db", "deeds/{boxes[1 - index % 2]}/Thumbs.db")
+    })
+
+    expect found == CommandResult { stdout: true_list() }
   })
 }
