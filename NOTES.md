@@ -25,6 +25,8 @@
 13. With a true ledger, moves use none of the tolerance: the same files are blamed as if nothing had moved.
 14. Clutter that appears under an ignored name changes no page, list, report or exit code.
 15. Without `--ignore`, no name is passed over.
+16. A file that's in the archive throughout a run is never silently left off a page or a list. Each command
+    uses names that the archive really had together, or stops. README.md gives the limits of noticing a move.
 
 With a ledger, the archive's names in these rules and those below are the traced names. Ignoring comes
 before tracing, so a file that's moved to an ignored name has left the archive, and is missing.
@@ -49,6 +51,9 @@ before tracing, so a file that's moved to an ignored name has left the archive, 
   It reads no page, list or ledger then. Its message still goes to standard error, wherever that leads.
   By rule 7, that goes for output under an ignored name too.
 - A folder that can't be listed stops any command, with exit code 2, unless it's ignored.
+- An archive that changes while it's being listed counts as one that can't be listed. That's so if a later
+  walk finds other files than the first, or a folder is gone when a walk comes to it. Without `--ignore`,
+  it's also so if some folder's time has changed between each walk and the next, for four walks.
 - A file is also missing if a folder has taken its place, or a file or a link has taken its folder's.
 - In `check`, a missing or unreadable file counts toward the tolerance. An added one doesn't.
 - An unreadable file makes the result inconclusive. Within the tolerance, the files that did change are

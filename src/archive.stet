@@ -1,16 +1,17 @@
 // Finds an archive's files, and reads each one once to get its digest.
 import cores
 import file_details
-import file_trees
 import io
 import sha256
-import system { FsError }
+import system { FileTime, FsError }
 import ./sums { Sum, sum_bits }
 import ./survey { Moves, place_of }
+import ./walk { Walk }
 
 const buffer_size = 128 * 1024
 const max_batch_size = 128
 const batches_per_core = 64
+const max_rewalks = 3
 
 // A file's path below the archive's folder. It needn't be UTF-8.
 pub type Name = List<u8>
@@ -29,38 +30,44 @@ pub fn Reading.digest_or_none(self) -> Sum? {
 // Whether nothing is known of the file. Unlike one that's gone, it may be unchanged.
 pub fn Reading.is_unreadable(self) -> Bool { self is :unread(reason) and reason is not :missing }
 
+// The archive's names didn't stay still while they were being listed.
+pub data Changed {}
+
 // Returns everything but the folders and what's ignored, in byte order. A file's index is its place
 // in this list.
 pub fn list_names(folder: io.Folder, ignored: Ignored) -> List<Name> {
-  claim if succeeds { result.is_sorted() }
+  claim if succeeds {
+    result.is_sorted() and confirm(_, ignored, result, _) returned _
+  }
 
-  var names = List<Name>()
-  file_trees.walk_in(folder, entry => {
-    // Only an ignored name keeps a folder from being entered or a file from being counted.
-    claim if succeeds {
-      if ignored.has(entry.name) { result is :skip } else { result is :enter }
+  claim before Walk.new(top, passed_over, _) { top == folder and passed_over == ignored }
+
+  var first = Walk.new(folder, ignored, none)
+  first.names.sort()
+  confirm(folder, ignored, first.names, first.times)
+  first.names
+}
+
+// A walk misses a file that moves to a folder that it has already read. So this walks again, and
+// fails unless it finds the same names. A file that keeps moving could dodge both walks, so it goes
+// on until the folders' times show that none has changed since the walk before.
+fn confirm(folder: io.Folder, ignored: Ignored, names: [Name], take first_times: List<FileTime>) {
+  claim if succeeds {
+    any Walk.new(_, _, expected) returned again {
+      expected == names and again.file_count == names.size
     }
+  }
 
-    claim if entry.event is :found(kind) and kind is not :folder and not ignored.has(entry.name) {
-      succeeds and names == old names + [entry.relative_path]
-    } else {
-      names == old names
-    }
+  var times = first_times
+  for _ in 0..max_rewalks {
+    again = Walk.new(folder, ignored, names)
+    if again.file_count != names.size { fail Changed {} }
+    if again.times == times { return }
+    times = again.times
+  }
 
-    claim fails == (entry.event is :failed(_) and not ignored.has(entry.name))
-
-    if ignored.has(entry.name) { return :skip }
-    match entry.event {
-      :found(:folder) | :leaving(_) => {}
-      :found(_) => names.push(entry.relative_path)
-      :failed(reason) => fail folder.error(system.decode_file_name(entry.relative_path), reason)
-    }
-
-    :enter
-  })
-
-  names.sort()
-  names
+  // Clutter changes a folder's time too, and may keep coming for good.
+  if ignored.is_empty() { fail Changed {} }
 }
 
 // Returns the first recorded name whose file would have to be looked for among what's ignored.

@@ -1,4 +1,5 @@
 import system { FakeDisk }
+import unix { FileInfo }
 
 with Fs, Disk, FileInfo, FileControl = FakeDisk.new()
 
@@ -103,11 +104,35 @@ test "unless it's ignored, and then its neighbors still count" {
   expect names_without(["locked"]) == ["a", "box/a", "box/z", "z"]
 }
 
+test "a folder that can't be listed is named in full, at any depth" {
+  locked = "archive/{"box/".repeat(each(0..70))}locked"
+  Fs.files["{locked}/a"] = []
+  Fs.denied = [locked]
+  expect names_without([]) fails io.Error { path: locked, reason: :denied, .. }
+}
+
 test "an ignored folder is passed over even if the walk can't look at it" {
   for name in ["a", "box/lost+found/a"] { Fs.files["archive/{name}"] = [] }
   file_details.chmod("archive/box", 0o400)
   expect names_without([]) fails io.Error { reason: :denied, .. }
   expect names_without(["lost+found"]) == ["a"]
+}
+
+test "a disk needn't give the kinds with the names" {
+  for name in ["a", "box/b"] { Fs.files["archive/{name}"] = [] }
+  entries = ["a", "box", "gone"].map(name => unix.Entry { name: concat([name]), kind: :unknown })
+  FileInfo.read_names.answer_next(:ok(entries))
+  expect names_without([]) fails Changed {}
+
+  FileInfo.read_names.answer_next(:ok(entries))
+  FileInfo.read_names.answer_next(:ok([]))
+  expect names_without(["gone"]) == ["a", "box/b"]
+}
+
+test "a folder whose names can't be read isn't taken for an empty one" {
+  Fs.files["archive/a"] = []
+  FileInfo.read_names.answer_next(:failed(:other))
+  expect names_without([]) fails io.Error { path: "archive", reason: :other, .. }
 }
 
 // The system gives the same error for a disk that has come unplugged as it does for a socket.

@@ -113,6 +113,7 @@ fn main() -> u8 {
   outcome = run_if_safe(command) catch e {
     match e {
       io.Error(problem) => warn(problem.unquoted())
+      archive.Changed(_) => warn("the archive changed while it was being listed")
       ledger.Malformed(malformed) => warn_of_lines(malformed.lines, "is malformed")
       Clash(clash) => warn(
         "{roster.escape(clash.first)} and {roster.escape(clash.second)} both trace to"

@@ -1213,7 +1213,7 @@ test "clutter that appears while a deep tree is listed isn't a change" with scen
 
 // How many file operations a command gets through before the next change. One walk of the boxes
 // takes about twenty.
-type Gap = Int where 1 <= it <= 25
+type Gap = Int where 1 <= it <= 50
 
 // Runs `list`, and calls `change` with each gap's index once that gap has passed. Also returns each
 // list that was true meanwhile.
@@ -1298,7 +1298,7 @@ test "whenever a change comes, a list has names that the archive had together" w
     Change.add(:box1),
     Change.lose(:box2),
   )
-  expect_true_list(each("", "--ignore Thumbs.db"), [(each(1..=25), change)])
+  expect_true_list(each("", "--ignore Thumbs.db"), [(each(1..=50), change)])
 }
 
 test "so it does after any number of changes" (changes: List<(Gap, Change)>) with scenarios {
@@ -1309,6 +1309,33 @@ test "and while a file keeps moving to and fro" with scenarios {
   (there, back) = (each(1..=25), each(1..=25))
   round: List<(Gap, Change)> = [(there, :move_deed(:box1)), (back, :move_deed(:box2))]
   expect_true_list("", List.filled(5, round).join([]))
+}
+
+test "with --ignore, three changes can't hide a file" (changes: [(Gap, Change); 3]) with scenarios {
+  expect_true_list("--ignore Thumbs.db", changes)
+}
+
+test "nor can a folder that's renamed just before each walk enters it" with scenarios {
+  names: List<Part> = [:box2, :attic]
+  (first, later) = (each(1..=25), each(1..=25))
+  changes: List<(Gap, Change)> = List.filled_by(8, index => {
+    (if index == 0 { first } else { later }, :move_box(names[index % 2], names[1 - index % 2]))
+  })
+
+  expect_true_list("--ignore Thumbs.db", changes)
+}
+
+test "an empty folder that appears during the listing isn't a change" with scenarios {
+  with_boxes(() => {
+    gap = each(1..=50)
+    (found, lists) = list_with_gaps("", [gap], _ => {
+      main_host().run_function(() => io.make_folders("deeds/box1/empty"))
+    })
+
+    // The longest gap outlasts the command, so no moment is left out.
+    expect gap < 50 or lists.size == 1
+    expect found == CommandResult { stdout: true_list() }
+  })
 }
 
 test "however much clutter comes and goes, it isn't a change" (gaps: List<Gap>) with scenarios {
