@@ -1349,3 +1349,18 @@ test "however much clutter comes and goes, it isn't a change" (gaps: List<Gap>) 
     expect found == CommandResult { stdout: true_list() }
   })
 }
+
+const list_not_used = "onepage: the list doesn't match the page, so it wasn't used\n"
+
+// Runs a check, and holds it up at its last file while something else happens.
+fn check_while(command: Str, meanwhile: fn()) -> CommandResult {
+  run_held_at("deeds/box2/4.txt", command, meanwhile)
+}
+
+test "a new list isn't advised if a file is lost once it's been read" with scenarios {
+  with_boxes(() => {
+    write_file("names.txt", "1 box1/1.txt\n")
+    expect check_while(check_with_list, () => remove_file("deeds/box1/1.txt"))
+      == CommandResult { stdout: "INTACT: no change in 12 files\n", stderr: list_not_used }
+  })
+}
