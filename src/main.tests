@@ -1364,3 +1364,47 @@ test "a new list isn't advised if a file is lost once it's been read" with scena
       == CommandResult { stdout: "INTACT: no change in 12 files\n", stderr: list_not_used }
   })
 }
+
+// Does each thing that can happen to an archive in turn.
+fn each_event() {
+  match each(0..11) {
+    0 => {}
+    1 => write_file("deeds/box1/1.txt", "damaged")
+    2 => write_file("deeds/box1/Thumbs.db", "clutter")
+    3 => main_host().run_function(() => io.make_folders("deeds/empty"))
+    4 => remove_file("deeds/{each("box1/1.txt", "box10/4.txt")}")
+    5 => write_file("deeds/{each("a", "box10/5.txt", "z/z")}", "new")
+    6 => rename("deeds/box1/1.txt", "deeds/{each("box1/0.txt", "box10/5.txt", "Thumbs.db")}")
+    7 => rename("deeds/box1", "deeds/box01")
+    8 => main_host().edit_disk((edit disk) => disk.denied.push("deeds/box1"))
+    9 => rename("deeds", "deeds-old")
+    else => {
+      rename("deeds", "deeds-old")
+      write_file("deeds/a", "another archive")
+    }
+  }
+}
+
+test "whatever happens during a check, a new list is advised just if it would be good"
+    with scenarios {
+  with_boxes(() => {
+    if each(true, false) { write_file("names.txt", "1 box1/1.txt\n") }
+    write_file("ledger.txt", "moved box2/1.txt -> box2/0.txt")
+    options = each("--ignore Thumbs.db", "--ignore Thumbs.db --ledger ledger.txt")
+    if options.contains("--ledger") { rename("deeds/box2/1.txt", "deeds/box2/0.txt") }
+    right_list = run_command("list deeds {options}")
+    undisturbed = run_command("{check_with_list} {options}")
+    expect undisturbed.stderr.contains("make a new one")
+
+    found = check_while("{check_with_list} {options}", each_event)
+    stderr: Text = if run_command("list deeds {options}") == right_list {
+      undisturbed.stderr
+    } else if read_file("names.txt") is none {
+      "onepage: names.txt: no such file or folder\n"
+    } else {
+      list_not_used
+    }
+
+    expect found == CommandResult { ..undisturbed, stderr }
+  })
+}
