@@ -66,9 +66,10 @@ before tracing, so a file that's moved to an ignored name has left the archive, 
     with `--ledger` and then `--ignore`, each if it was given.
   - If the names differ, a list that doesn't match is passed over with a warning, and one that can't be
     read stops the command with exit code 2.
-  - If the archive can't be listed, the ledger is refused, or a file goes missing while it's being
-    checked, the names may no longer match. So such a list is reported in the words for names that
-    differ, with no advice.
+  - If the archive can't be listed or the ledger is refused, the names may no longer match. So such a list
+    is reported in the words for names that differ, with no advice.
+  - So it is if a file is lost, added or renamed while the files are being read, even one that's set aside,
+    or if the archive can't be listed afterward. The report and the exit code don't change.
   - A list that's too large for memory is one that can't be read. Stet's runtime logs the shortage first.
 - Blank lines in a list or a ledger don't count, wherever they are. A blank line has nothing but spaces,
   tabs and carriage returns. Spaces within a name, or at its ends, count.

@@ -48,17 +48,27 @@ pub fn list_names(folder: io.Folder, ignored: Ignored) -> List<Name> {
   first.names
 }
 
+// Whether the archive can be listed now, and has just these names, which are in byte order. It's
+// opened afresh, since its path may have come to lead elsewhere.
+pub fn still_has(path: Path, ignored: Ignored, names: [Name]) -> Bool {
+  claim result == (confirm(_, ignored, names, _) returned _)
+  claim before confirm(folder, _, _, _) { io.Folder.open_to_read(path) returned folder }
+
+  confirm(io.Folder.open_to_read(path), ignored, names, []) catch _ { return false }
+  true
+}
+
 // A walk misses a file that moves to a folder that it has already read. So this walks again, and
 // fails unless it finds the same names. A file that keeps moving could dodge both walks, so it goes
 // on until the folders' times show that none has changed since the walk before.
-fn confirm(folder: io.Folder, ignored: Ignored, names: [Name], take first_times: List<FileTime>) {
+fn confirm(folder: io.Folder, ignored: Ignored, names: [Name], take known_times: List<FileTime>) {
   claim if succeeds {
     any Walk.new(_, _, expected) returned again {
       expected == names and again.file_count == names.size
     }
   }
 
-  var times = first_times
+  var times = known_times
   for _ in 0..max_rewalks {
     again = Walk.new(folder, ignored, names)
     if again.file_count != names.size { fail Changed {} }

@@ -232,6 +232,15 @@ fn run(command: Command) -> Outcome {
       and any archive.read_all(_, _, _) returned readings { not readings.has(:unread(:missing)) }
   }
 
+  // And only if, once the files had been read, it was seen to have the names that it began with.
+  claim before advise_new_list(_, _, _) {
+    after archive.read_all(_, _, _) returned _ { archive.still_has returned true }
+  }
+
+  claim before archive.still_has(_, passed_over, names) {
+    passed_over == command.ignored() and archive.list_names(_, _) returned names
+  }
+
   // If the archive has the page's names, the findings are made from those, and not from a list.
   claim before report.findings(used, _, names, _, _, _) {
     every open_archive(_, _, _) returned opened {
@@ -373,7 +382,7 @@ fn run(command: Command) -> Outcome {
   // A command fails exactly when input that it needs is refused or can't be read, or its output
   // can't be written.
   claim fails
-    == (io.Folder.open_to_read failed _
+    == ((io.Folder.open_to_read failed _ and archive.still_has never called)
       or archive.list_names failed _
       or is_ledger_refused()
       or is_recorded_file_ignored()
@@ -489,8 +498,9 @@ fn check(
     list_fault = test_list(recorded, list_file)
     readings = archive.read_all(folder, surveyed.names, moves)
     if list_fault is some(fault) {
-      // Reading may take hours, and the names no longer match if a file was lost meanwhile.
-      if readings.has(:unread(:missing)) {
+      // Reading may take hours, and the names may have changed meanwhile.
+      if readings.has(:unread(:missing))
+          or not archive.still_has(archive_path, ignored, surveyed.present()) {
         warn_of_list(fault)
       } else {
         advise_new_list(fault, moves is not none, not ignored.is_empty())

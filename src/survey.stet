@@ -81,6 +81,11 @@ spec fn are_sources(sources: Map<Name, Size>, origins: [Name?]) -> Bool {
     }
 }
 
+// All that the walk found, by their present names.
+pub fn Survey.present(self) -> [Name] {
+  if @moves is some(known) { known.present } else { @names }
+}
+
 // Where to read the file that goes by this name. With a ledger, that's none if no file traces to
 // the name, even if another file has it now.
 pub fn place_of(moves: Moves?, name: Name) -> [u8]? {
