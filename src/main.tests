@@ -1111,14 +1111,59 @@ test "a file that only traces to an ignored name is still checked" with scenario
   })
 }
 
-test "a file that's moved to an ignored name is missing" with scenarios {
+// Runs a scene on a machine that has the clutter tests' boxes, a page for them at tolerance 3, and
+// their list.
+fn with_tolerance_3(scene: fn()) {
   with_clutter([], () => {
-    move_file("box1/2.txt", "lost+found/2.txt")
-    write_file("ledger.txt", "moved box1/2.txt -> lost+found/2.txt")
-    expect run_command("{check_with_both} --ignore lost+found") == CommandResult {
-      ..verdict(1, ["CHANGED: 1 of 12 files", "missing 2 box1/2.txt", "ledger: 0 moved, 0 added"]),
+    write_file("page.txt", run_command("record deeds").stdout)
+    scene()
+  })
+}
+
+test "a file that the ledger leaves under an ignored name isn't blamed" with scenarios {
+  with_tolerance_3(() => {
+    move_file("box1/2.txt", "trash/2.txt")
+    if each(false, true) { remove_file("deeds/trash/2.txt") }
+    write_file("ledger.txt", "moved box1/2.txt -> trash/2.txt\n")
+    expect run_command("{check_with_both} --ignore trash") == refusal(
+      2,
+      "ledger line 1 covers no file\nonepage: --ignore covers the recorded file box1/2.txt",
+    )
+
+    // Without a good list, the names just differ.
+    expect run_command("{check_with_ledger} --ignore trash") == CommandResult {
+      ..verdict(3, [
+        "INCONCLUSIVE: files were added, removed or renamed (the page has 12, and the archive 11)",
+      ]),
       stderr: "onepage: ledger line 1 covers no file\n",
     }
+  })
+}
+
+test "the first recorded name is given, whether it was ignored or came to be" with scenarios {
+  with_tolerance_3(() => {
+    (clutter, first) = each(("box3/Thumbs.db", "box2/3.txt"), ("box1/Thumbs.db", "box1/Thumbs.db"))
+    write_file("deeds/{clutter}", "t")
+    write_file("page.txt", run_command("record deeds").stdout)
+    save_list()
+    move_box("box2", "old/box2")
+    move_file("old/box2/3.txt", "old/Thumbs.db")
+    write_file("ledger.txt", "moved box2 -> old/box2\nmoved old/box2/3.txt -> old/Thumbs.db\n")
+    expect run_command("{check_with_both} --ignore Thumbs.db") == refusal(
+      2,
+      "ledger line 2 covers no file\nonepage: --ignore covers the recorded file {first}",
+    )
+  })
+}
+
+test "a lost file that only passed through an ignored name is missing" with scenarios {
+  with_tolerance_3(() => {
+    move_box("box2", "kept")
+    remove_file("deeds/kept/1.txt")
+    write_file("deeds/trash/junk", "j")
+    write_file("ledger.txt", "moved box2 -> trash/box2\nmoved trash/box2 -> kept\n")
+    expect run_command("{check_with_both} --ignore trash --ignore .DS_Store")
+      == verdict(1, ["CHANGED: 1 of 12 files", "missing 5 box2/1.txt", "ledger: 3 moved, 0 added"])
   })
 }
 
