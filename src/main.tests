@@ -1167,6 +1167,45 @@ test "a lost file that only passed through an ignored name is missing" with scen
   })
 }
 
+test "with a true ledger, whatever is ignored, only a harmed file is blamed" (
+  steps: List<Step>,
+  ignored: Part,
+  harm: Harm?,
+) with scenarios {
+  with_boxes(() => {
+    save_list()
+    if harm is some(done) { do_harm(done) }
+    var names = names_in_boxes(), typed = ""
+    for step in steps {
+      if take_step(step, edit names) { typed.add(step.line()) }
+    }
+
+    copy_to_later(names)
+    write_file("ledger.txt", typed)
+    command = check_with_both.replace("deeds", "later")
+    found = run_command("{command} --ignore {ignored.name}")
+
+    // The check is refused for a file that can't be looked at, and is otherwise as with none
+    // ignored.
+    covered = names_in_boxes().filter_map(recorded => {
+      place = names[try names_in_boxes().find(recorded)]
+      is_lost = read_file("later/{place}") is none
+      is_covered =
+        place.split('/').has(ignored.name) or (is_lost and recorded.split('/').has(ignored.name))
+      if is_covered { copy recorded } else { none }
+    })
+
+    if covered.first() is some(first) {
+      expect found.exit_code == 2 and found.stdout == ""
+      expect found.stderr.ends_with("onepage: --ignore covers the recorded file {first}\n")
+    } else {
+      expect found.exit_code == (if harm is none { 0 } else { 1 })
+      expect found.stdout.cut_text("ledger: ").0
+        == run_command(command).stdout.cut_text("ledger: ").0
+    }
+  })
+}
+
 // A file at the top of the archive or in a folder, which may be new or have a lost file's name.
 type Clutter { above: Spot?, is_in_folder: Bool }
 
