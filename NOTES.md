@@ -1,11 +1,5 @@
 # Notes
 
-## Open questions
-- What should `check` do if `--ignore` covers a file that the page recorded, as when an old page has a
-  Thumbs.db? The ticket says that the file isn't read, and calling it missing would break rule 2. So if a
-  good list shows such a file, the check is refused, as it is for a ledger's `added`. Reading the file
-  after all would let such a page serve, but then clutter could change a report.
-
 ## Rules that must always hold
 1. No file's groups are all covered by the groups of as many other files as the tolerance allows.
 2. If no more files changed than the tolerance allows, an unchanged file is never blamed, unless a
@@ -28,8 +22,7 @@
 16. A file that's in the archive throughout a run is never silently left off a page or a list. Each command
     uses names that the archive really had together, or stops. README.md gives the limits of noticing a move.
 
-With a ledger, the archive's names in these rules and those below are the traced names. Ignoring comes
-before tracing, so a file that's moved to an ignored name has left the archive, and is missing.
+With a ledger, the archive's names in these rules and those below are the traced names.
 
 ## Other rules
 - Files are numbered by the byte order of their paths.
@@ -42,8 +35,9 @@ before tracing, so a file that's moved to an ignored name has left the archive, 
     is read.
   - It goes by present names. An entry of a ledger that covers only ignored files covers no file, and a
     file that only traces to an ignored name isn't ignored.
-  - If a good list has a name that's ignored, or is in an ignored folder, and no file traces to it,
-    `check` gives the first such name and stops with exit code 2, whether or not that file is still there.
+  - If a good list has a name that no file traces to, and that name or the one that the ledger finally
+    leaves it under is ignored, or is in an ignored folder, `check` gives the first such recorded name and
+    stops with exit code 2, whether or not that file is still there.
 - A pipe, socket or device counts by its name alone, and isn't read.
 - `record` prints no page if the archive is empty or has only ignored files, or if any file can't be read.
 - A page that needs more than one sheet is printed whole, with a warning.

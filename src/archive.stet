@@ -80,17 +80,33 @@ fn confirm(folder: io.Folder, ignored: Ignored, names: [Name], take known_times:
   if ignored.is_empty() { fail Changed {} }
 }
 
-// Returns the first recorded name whose file would have to be looked for among what's ignored.
+// Returns the first recorded name whose file would have to be looked for among what's ignored. If
+// no file traces to it, that may be under its own name or where the ledger leaves it.
 pub fn first_ignored(recorded: [Name], moves: Moves?, ignored: Ignored) -> Name? {
-  claim (result is none) == every name in recorded {
-    every part in (place_of(moves, name) else name[..]).parts('/') { not ignored.has(part) }
-  }
+  claim (ignored.is_empty() and result is none)
+    or any survey.last_places(known, listed) returned left {
+      identical(known, moves)
+        and listed == recorded
+        and (result is none) == every name in recorded {
+          is_in_sight(place_of(moves, name) else name[..], ignored)
+            and if left.get(name) is some(place) { is_in_sight(place, ignored) }
+        }
+    }
 
   if ignored.is_empty() { return none }
+  last_places = survey.last_places(moves, recorded)
   recorded.first_where(name => {
-    place = place_of(moves, name) else name[..]
-    place.split('/').any(part => ignored.has(part))
+    is_covered(place_of(moves, name) else name[..], ignored)
+      or (last_places.get(name) is some(place) and is_covered(place, ignored))
   })
+}
+
+spec fn is_in_sight(place: [u8], ignored: Ignored) -> Bool {
+  every part in place.parts('/') { not ignored.has(part) }
+}
+
+fn is_covered(place: [u8], ignored: Ignored) -> Bool {
+  place.split('/').any(part => ignored.has(part))
 }
 
 // Reads the files on all cores. Batches spread the cost of handing out work over many small files,

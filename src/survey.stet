@@ -2,6 +2,7 @@
 import ./archive { Name }
 import ./ledger { Entry }
 import ./roster
+import ./tracing
 
 // With a ledger, these are the traced names. They're in byte order.
 pub type Survey { pub readonly names: List<Name>, pub readonly moves: Moves? }
@@ -100,6 +101,15 @@ pub fn place_of(moves: Moves?, name: Name) -> [u8]? {
 
   known = moves else return name
   known.present[try known.sources.get(name)]
+}
+
+// For each recorded name that no file traces to, where the ledger finally leaves it.
+pub fn last_places(moves: Moves?, recorded: [Name]) -> Map<Name, Name> {
+  var places = Map<Name, Name>()
+  known = moves else return places
+  untraced = recorded.filter(name => not known.sources.has(name))
+  for file, place in take tracing.follow(known.entries, untraced) { places[untraced[file]] = place }
+  places
 }
 
 // No ledger gets one file read for two recorded ones, so long as the walk met each file once.

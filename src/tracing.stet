@@ -41,6 +41,16 @@ pub fn first_false_line(entries: [Entry], recorded: [Name]) -> Int? {
   none
 }
 
+// Takes each recorded name through the moves, first to last, and returns where it's left.
+pub fn follow(entries: [Entry], recorded: [Name]) -> List<Name> {
+  var tree = Tree.new(recorded, entries)
+  for entry in entries {
+    if entry.action is :moved(from, to) { _ = tree.move(from, to) }
+  }
+
+  tree.names(recorded).map(name => name else panic("a move takes no file out"))
+}
+
 type NodeId = Size
 
 const root: NodeId = 0

@@ -86,6 +86,17 @@ fn plain_false_line(entries: [Entry], recorded: [Name]) -> Int? {
   none
 }
 
+fn plain_follow(entries: [Entry], recorded: Name) -> Name {
+  var name = recorded
+  for entry in entries {
+    if entry.action is :moved(from, to) and covers(from, name) {
+      name = concat([to, name[from.size..]])
+    }
+  }
+
+  name
+}
+
 // There are few parts, so that names often cover each other and clash.
 fn draw_name(edit rng: random.Rng, parts: [Str]) -> Name {
   drawn = List.filled_by(1 + rng.below(3), _ => parts[rng.below(parts.size)])
@@ -113,6 +124,14 @@ test "tracing agrees with taking each name through every entry" (seed: u32) {
   for _ in 0..50 {
     (entries, present) = draw_case(edit rng)
     expect trace(entries, present) == plain_trace(entries, present)
+  }
+}
+
+test "so does following" (seed: u32) {
+  var rng = random.new(seed)
+  for _ in 0..50 {
+    (entries, recorded) = draw_case(edit rng)
+    expect follow(entries, recorded) == recorded.map(name => plain_follow(entries, name))
   }
 }
 

@@ -7,10 +7,10 @@ from pathlib import Path
 BOXES, FILES_IN_BOX, LOOSE_IN_BOX, RENAMES = 1000, 1000, 49, 49_999
 
 
-def run(exit_code, *arguments):
+def run(exit_code, *arguments, message=b""):
     # Taking each file through each entry that covers it would take hours.
     done = subprocess.run([os.environ["PROGRAM"], *arguments], capture_output=True, timeout=300)
-    assert (done.returncode, done.stderr) == (exit_code, b""), (done.returncode, done.stderr[:999])
+    assert (done.returncode, done.stderr) == (exit_code, message), (done.returncode, done.stderr[:999])
     return done.stdout.decode()
 
 
@@ -61,3 +61,9 @@ assert run(1, "check", "archive", "page", "--list", "list", "--ledger", "ledger"
     "missing 1000000 top0/box999/999",
     "ledger: 999,999 moved, 1 added",
 ]
+
+# With the top folder's last name ignored, each file is followed there, and no entry covers any.
+idle = "".join(f"onepage: ledger line {line} covers no file\n" for line in range(1, len(ledger)))
+refusal = f"{idle}onepage: --ignore covers the recorded file top0/box000/000\n".encode()
+check = ["check", "archive", "page", "--list", "list", "--ledger", "ledger"]
+assert run(2, *check, "--ignore", top, message=refusal) == ""
