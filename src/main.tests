@@ -1492,3 +1492,27 @@ test "whatever happens during a check, a new list is advised just if it would be
     expect found == CommandResult { ..undisturbed, stderr }
   })
 }
+
+test "an option that takes one value can't be given twice" with scenarios {
+  (command, option) = each(
+    ("check deeds page.txt --list names.txt --ledger 2026.txt --ledger 2027.txt", "--ledger"),
+    ("list deeds --ledger 2026.txt --ledger=2026.txt", "--ledger"),
+    ("check deeds page.txt --list old.txt --list names.txt", "--list"),
+    ("record deeds --tolerance 1 --tolerance 2", "--tolerance"),
+    ("record deeds -t 3 --tolerance 3", "--tolerance"),
+    ("record -t1 deeds -t2", "--tolerance"),
+  )
+  with_clutter([], () => {
+    move_file("box1/1.txt", "a.txt")
+    move_file("box1/2.txt", "b.txt")
+    write_file("2026.txt", "moved box1/1.txt -> a.txt\n")
+    write_file("2027.txt", "moved box1/2.txt -> b.txt\n")
+    found = run_command(command)
+    expect found.exit_code == 2 and found.stdout == ""
+    expect found.stderr.contains("{option} was given twice")
+
+    // Nothing is read first.
+    expect run_command(command.replace("deeds", "nowhere").replace("page.txt", "names.txt"))
+      == found
+  })
+}
