@@ -109,7 +109,7 @@ fn main() -> u8 {
       and io.is_within(stderr_path(), path) returned false
   }
 
-  command = cli.read<Command>("onepage") catch e { return cli.report(e) }
+  command = cli.read<Command>("onepage", reject_repeats: true) catch e { return cli.report(e) }
   outcome = run_if_safe(command) catch e {
     match e {
       io.Error(problem) => warn(problem.unquoted())
