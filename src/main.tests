@@ -1,4 +1,5 @@
 // These tests run the real main on a simulated machine.
+import file_details
 import sim
 import server/scenarios {
   CommandResult, main_host, read_file, remove_file, run_command, start_command, wait, write_file,
@@ -1514,5 +1515,34 @@ test "an option that takes one value can't be given twice" with scenarios {
     // Nothing is read first.
     expect run_command(command.replace("deeds", "nowhere").replace("page.txt", "names.txt"))
       == found
+  })
+}
+
+fn make_link(target: Path, name: Str) {
+  top: Path = "deeds"
+  at = top.inside(name) else panic("the names stay inside")
+  main_host().run_function(() => file_details.make_symlink(target, at))
+}
+
+fn link_warning(count: Int, first: Str) -> Text {
+  "onepage: symbolic links aren't followed, so what's beyond them isn't covered"
+    + " ({count} found; the first is {first})\n"
+}
+
+test "record warns that a linked folder isn't covered" with scenarios {
+  with_twelve_deeds(() => {
+    write_file("out/deed.txt", "deed")
+    make_link("../out", "disk2")
+    found = run_command("record deeds")
+    expect found.exit_code == 0 and page.read(found.stdout).shape.files == 13
+    expect found.stderr == link_warning(1, "disk2")
+
+    write_file("page.txt", found.stdout)
+    expect run_command("check deeds page.txt") == verdict(0, ["INTACT: no change in 13 files"])
+    expect run_command("list deeds") == CommandResult { stdout: "{list_lines(1, 12)}13 disk2\n" }
+
+    // There's no warning without a page.
+    main_host().edit_disk((edit disk) => disk.denied.push(deed(101)))
+    expect run_command("record deeds") == refusal(2, "can't read 101.txt: access is denied")
   })
 }
