@@ -1546,3 +1546,40 @@ test "record warns that a linked folder isn't covered" with scenarios {
     expect run_command("record deeds") == refusal(2, "can't read 101.txt: access is denied")
   })
 }
+
+// A walk meets "z" before "box1/z", which comes first in a list.
+type LinkName = plain | odd | ignored
+type Link { folder: Part?, name: LinkName, is_dangling: Bool }
+
+test "the warning counts each link that isn't ignored, and gives the first in the list" (
+  links: List<Link>,
+) with scenarios {
+  with_boxes(() => {
+    write_file("deeds/attic/deed", "deed")
+    var made = Set<Text>()
+    for link in links {
+      above: Text = if link.folder is some(folder) { "{folder.name}/" } else { "" }
+      name = above + match link.name {
+        :plain => "z"
+        :odd => "box1-\t"
+        :ignored => "Thumbs.db"
+      }
+
+      if not made.has(name) {
+        make_link(if link.is_dangling { "nowhere" } else { ".." }, name)
+      }
+
+      made.add(name)
+    }
+
+    ignoring = "--ignore Thumbs.db --ignore attic"
+    listed = run_command("list deeds {ignoring}").stdout
+    listed_links = listed.lines().filter(line => not line.ends_with(".txt"))
+    found = run_command("record deeds {ignoring}")
+    expect found.exit_code == 0 and page.read(found.stdout).shape.files == 12 + listed_links.size
+    expect found.stderr == match listed_links.first() {
+      some(line) => link_warning(listed_links.size, line.cut(' ').1 else "")
+      none => ""
+    }
+  })
+}
