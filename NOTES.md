@@ -41,6 +41,8 @@ With a ledger, the archive's names in these rules and those below are the traced
 - A pipe, socket or device counts by its name alone, and isn't read.
 - `record` prints no page if the archive is empty or has only ignored files, or if any file can't be read.
 - A page that needs more than one sheet is printed whole, with a warning.
+- The warning of symbolic links comes after that one. It counts every link that isn't ignored, wherever it
+  leads, and its count has commas, as in a report.
 - Any command stops with exit code 2 if its standard output or error is redirected into the archive.
   It reads no page, list or ledger then. Its message still goes to standard error, wherever that leads.
   By rule 7, that goes for output under an ignored name too.

@@ -33,11 +33,15 @@ pub fn Reading.is_unreadable(self) -> Bool { self is :unread(reason) and reason 
 // The archive's names didn't stay still while they were being listed.
 pub data Changed {}
 
-// Returns everything but the folders and what's ignored, in byte order. A file's index is its place
-// in this list.
-pub fn list_names(folder: io.Folder, ignored: Ignored) -> List<Name> {
+pub data Listing {
+  names: List<Name>,  // in byte order, so a file's index is its place here
+  links: List<Name>,  // those that are symbolic links, in no order
+}
+
+// Lists everything but the folders and what's ignored.
+pub fn list_names(folder: io.Folder, ignored: Ignored) -> Listing {
   claim if succeeds {
-    result.is_sorted() and confirm(_, ignored, result, _) returned _
+    result.names.is_sorted() and confirm(_, ignored, result.names, _) returned _
   }
 
   claim before Walk.new(top, passed_over, _) { top == folder and passed_over == ignored }
@@ -45,7 +49,7 @@ pub fn list_names(folder: io.Folder, ignored: Ignored) -> List<Name> {
   var first = Walk.new(folder, ignored, none)
   first.names.sort()
   confirm(folder, ignored, first.names, first.times)
-  first.names
+  Listing { names: take first.names, links: take first.links }
 }
 
 // Whether the archive can be listed now, and has just these names, which are in byte order. It's

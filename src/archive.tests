@@ -5,18 +5,19 @@ with Fs, Disk, FileInfo, FileControl = FakeDisk.new()
 
 fn readings() -> List<Reading> {
   folder = io.Folder.open_to_read("archive")
-  read_all(folder, list_names(folder, Set()), none)
+  read_all(folder, list_names(folder, Set()).names, none)
 }
 
 fn names_without(ignored: [Text]) -> List<Text> {
   folder = io.Folder.open_to_read("archive")
-  list_names(folder, Set.of(ignored.map(name => concat([name])))).map(name => name.utf8_lossy())
+  list_names(folder, Set.of(ignored.map(name => concat([name])))).names
+    .map(name => name.utf8_lossy())
 }
 
 test "files are numbered in the byte order of their whole paths" {
   for name in ["b", "a/z", "a.txt", ".hidden", "B"] { Fs.files["archive/{name}"] = [] }
   io.make_folders("archive/empty")
-  names = list_names(io.Folder.open_to_read("archive"), Set())
+  names = list_names(io.Folder.open_to_read("archive"), Set()).names
   expect names.map(name => name.utf8_lossy()) == [".hidden", "B", "a.txt", "a/z", "b"]
 }
 
@@ -47,7 +48,7 @@ test "no name keeps a file or a folder from counting, at any depth, unless it's 
   above = "box/".repeat(each(0, 1, 70))
   paths = ["{above}{name}/{name}/{name}", "{above}{name}/deed", "{above}z/{name}"].sorted()
   for path in paths { Fs.files["archive/{path}"] = [] }
-  expect list_names(io.Folder.open_to_read("archive"), Set()).map(found => found.utf8_lossy())
+  expect list_names(io.Folder.open_to_read("archive"), Set()).names.map(found => found.utf8_lossy())
     == paths
   expect names_without([name]) == []
   expect names_without(often_ignored.filter(other => other != name)) == paths
@@ -77,7 +78,7 @@ test "every byte counts, at the edges of the buffer" {
 test "batches keep the files in order" {
   for number in 0..2049 { Fs.files["archive/{number}"] = "{number}".bytes }
   folder = io.Folder.open_to_read("archive")
-  names = list_names(folder, Set())
+  names = list_names(folder, Set()).names
   var buffer = [u8(0); 3]
   expect read_all(folder, names, none)
     == List.filled_by(names.size, file => read_one(folder, file, names[file], edit buffer))
@@ -139,7 +140,7 @@ test "a folder whose names can't be read isn't taken for an empty one" {
 test "a plain file that won't open isn't taken for a pipe or a device" {
   Fs.files["archive/a"] = "deed".bytes
   folder = io.Folder.open_to_read("archive")
-  names = list_names(folder, Set())
+  names = list_names(folder, Set()).names
   Disk.open.answer_next(:failed(:not_file))
   expect read_all(folder, names, none) == [:unread(:not_file)]
 }
@@ -171,7 +172,7 @@ test "every entry is found, and just those that are gone are missing" (before: T
   io.make_folders("archive")
   folder = io.Folder.open_to_read("archive")
   recorded = plant(before, "top")
-  expect list_names(folder, Set()) == recorded
+  expect list_names(folder, Set()).names == recorded
 
   io.remove_tree("archive/top")
   present = plant(after, "top")

@@ -5,7 +5,7 @@ import io
 import system
 import tasks
 import time
-import ./archive { Ignored, Name, Reading }
+import ./archive { Ignored, Listing, Name, Reading }
 import ./design { Design }
 import ./diagnosis
 import ./ledger
@@ -238,7 +238,8 @@ fn run(command: Command) -> Outcome {
   }
 
   claim before archive.still_has(_, passed_over, names) {
-    passed_over == command.ignored() and archive.list_names(_, _) returned names
+    passed_over == command.ignored()
+      and any archive.list_names(_, _) returned listing { listing.names == names }
   }
 
   // If the archive has the page's names, the findings are made from those, and not from a list.
@@ -354,7 +355,7 @@ fn run(command: Command) -> Outcome {
   }
 
   claim before Page.new(_, _, names, digests) {
-    archive.list_names(_, _) returned names
+    (any archive.list_names(_, _) returned listing { listing.names == names })
       and archive.read_all(_, names, _) returned digests.map(Reading.digest)
   }
 
@@ -363,11 +364,23 @@ fn run(command: Command) -> Outcome {
     any Clock.now() returned now { date == time.date(now) }
   }
 
+  // A page comes with a warning if the walk found any links, and nothing else does.
+  claim if succeeds and command is :record(_, _) and result.exit_code == 0 {
+    warn_of_links called
+      or any archive.list_names(_, _) returned listing { listing.links.is_empty() }
+  }
+
+  claim before warn_of_links(count, _) {
+    Page.new returned _
+      and any archive.list_names(_, _) returned listing { count == listing.links.size > 0 }
+  }
+
   // It only refuses for an empty archive, or a file that it can't read.
   claim if succeeds and command is :record(_, _) and result.exit_code != 0 {
-    archive.list_names returned [] or any archive.read_all(_, _, _) returned readings {
-      any reading in readings { reading is :unread(_) }
-    }
+    (any archive.list_names(_, _) returned listing { listing.names.is_empty() })
+      or any archive.read_all(_, _, _) returned readings {
+        any reading in readings { reading is :unread(_) }
+      }
   }
 
   // `list` prints the archive's names.
@@ -449,7 +462,7 @@ spec fn has_fault(fault: ListFault) -> Bool {
 }
 
 fn record(folder: io.Folder, tolerance: Tolerance, ignored: Ignored) -> Outcome {
-  names = archive.list_names(folder, ignored)
+  Listing { names, links } = archive.list_names(folder, ignored)
   if names.is_empty() {
     warn("the archive has no files")
     return :couldnt_run
@@ -472,6 +485,7 @@ fn record(folder: io.Folder, tolerance: Tolerance, ignored: Ignored) -> Outcome 
     warn("this page takes {sheets} sheets; a lower tolerance makes a shorter one")
   }
 
+  if links.min() is some(first) { warn_of_links(links.size, first) }
   :success
 }
 
@@ -533,7 +547,8 @@ fn check(
 fn open_archive(path: Path, ledger_file: Path?, ignored: Ignored) -> (io.Folder, Survey) {
   // The names are those that the walk found, traced through the ledger if there is one.
   claim if succeeds {
-    any archive.list_names(_, _) returned present {
+    any archive.list_names(_, _) returned listing {
+      present = listing.names
       match ledger_file {
         some(file) => any read_ledger(asked) returned entries {
           asked == file and any tracing.trace(used, walked) returned traced {
@@ -550,7 +565,7 @@ fn open_archive(path: Path, ledger_file: Path?, ignored: Ignored) -> (io.Folder,
   // The ledger comes first, since the walk may take minutes.
   given = if ledger_file is some(file) { read_ledger(file) } else { none }
   folder = io.Folder.open_to_read(path)
-  present = archive.list_names(folder, ignored)
+  present = archive.list_names(folder, ignored).names
   entries = given else return (folder, Survey.without_ledger(present))
 
   traced = tracing.trace(entries, present)
@@ -641,6 +656,15 @@ fn compare(
 fn stdout_path() -> Path { "/dev/stdout" }
 
 fn stderr_path() -> Path { "/dev/stderr" }
+
+fn warn_of_links(count: Size, first: Name) {
+  claim io.print_error.calls.size == 1
+
+  warn(
+    "symbolic links aren't followed, so what's beyond them isn't covered"
+      + " ({count.with_commas()} found; the first is {roster.escape(first)})"
+  )
+}
 
 fn warn_of_lines(numbers: [Int], problem: Str) {
   claim io.print_error.calls.size == numbers.size

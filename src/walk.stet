@@ -15,6 +15,7 @@ const levels_per_tree = 32
 pub data Walk {
   file_count: Int = 0,
   names: List<Name> = [],      // the files', in no order, unless they were expected
+  links: List<Name> = [],      // the symbolic links among those names
   times: List<FileTime> = [],  // when each folder had last changed, just before it was read
   pending: List<Name> = [],    // the folders that were met and haven't been read
 }
@@ -60,6 +61,7 @@ fn Walk.take_level(edit self) -> List<Name> { replace(edit @pending, []).sorted(
 fn Walk.add(edit self, take part: Walk) {
   @file_count += part.file_count
   @names.append(take part.names)
+  @links.append(take part.links)
   @times.append(take part.times)
   @pending.append(take part.pending)
 }
@@ -111,6 +113,8 @@ fn Walk.meet(
           } else {
             old @names + [path]
           })
+        and @links
+          == (if kind is :link and expected is none { old @links + [path] } else { old @links })
         and (kind is :folder or if expected is some(names) { names.has(path) })
     }
   }
@@ -120,11 +124,16 @@ fn Walk.meet(
 
   if ignored.has(entry.name) { return }
   name = concat([prefix, entry.name])
-  if kind_of(folder, entry) is :folder { return @pending.push(name) }
+  kind = kind_of(folder, entry)
+  if kind is :folder { return @pending.push(name) }
 
   @file_count += 1
-  names = expected else return @names.push(name)
-  if names.get(names.partition_point(other => other < name)) != name { fail Changed {} }
+  if expected is some(names) {
+    if names.get(names.partition_point(other => other < name)) != name { fail Changed {} }
+  } else {
+    if kind is :link { @links.push(name) }
+    @names.push(name)
+  }
 }
 
 // Some disks don't give the kinds with the names.

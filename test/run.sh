@@ -36,6 +36,7 @@ expect_exit 2 "$PROGRAM" record .
 expect_text err 'the output file is inside the archive'
 
 expect_exit 0 "$PROGRAM" record archive
+expect_text err "isn't covered (2 found; the first is dangling)"
 mv out page
 expect_text page 'files 104 '
 expect_exit 0 "$PROGRAM" check archive page
