@@ -110,6 +110,8 @@ spec fn is_in_sight(place: [u8], ignored: Ignored) -> Bool {
 }
 
 fn is_covered(place: [u8], ignored: Ignored) -> Bool {
+  claim result == not is_in_sight(place, ignored)
+
   place.split('/').any(part => ignored.has(part))
 }
 

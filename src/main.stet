@@ -525,8 +525,7 @@ fn check(
   }
 
   if list_file is some(path) {
-    if read_list(path, typed => vouched_names(recorded, typed)) is some(listed) {
-      prove recorded.has_names(listed)
+    if read_names(recorded, path) is some(listed) {
       if moves is some(known) and tracing.first_false_line(known.entries, listed) is some(line) {
         fail FalseEntry { line }
       }
@@ -581,6 +580,12 @@ fn read_ledger(path: Path) -> List<ledger.Entry> {
 fn vouched_names(recorded: Page, typed: [u8]) -> List<Name>? {
   listed = try roster.read(typed)
   if recorded.is_for(listed) { listed } else { none }
+}
+
+fn read_names(recorded: Page, path: Path) -> List<Name>? {
+  claim if succeeds and result is some(listed) { recorded.has_names(listed) }
+
+  read_list(path, typed => vouched_names(recorded, typed))
 }
 
 // This keeps none of the list's names, so that they take no memory from the rest of the check.
