@@ -1583,3 +1583,119 @@ test "the warning counts each link that isn't ignored, and gives the first in th
     }
   })
 }
+
+const page_of_twelve_at_2 = """
+  001 onepage format 1 recorded 2027-01-08                               08b79420
+  002 files 12 names 58c9430b5e05ad2d                                    0ef072aa
+  003 tolerance 2 field 4 degree 1 groups 11                             605edbfc
+  004 91ee29cf18 76a9058916 cffb44d796 076d66c86f e210438379 48ae9557ac  5b735fac
+  005 cb39bc1ad3 ea0746023b c0b690dcde b32dac3e1c 6c1b9ddd39             00f3f851
+  006 end seal f2c659295d787492                                          2313e889
+  """
+
+test "a page that's retyped in capitals, with tabs and CR LF, still names changes" with scenarios {
+  with_twelve_deeds(() => {
+    write_file(deed(102), "deed 111\n")
+    write_file(deed(111), "deed 102\n")
+    var typed = "\r\n"
+    for line in page_of_twelve_at_2.lines() {
+      typed.add("  {line.words().list().join("\t ").upper_ascii()} \r\n\r\n")
+    }
+
+    expect run_command("check deeds -", input: typed)
+      == verdict(1, ["CHANGED: 2 of 12 files", "changed 2 102.txt", "changed 11 111.txt"])
+  })
+}
+
+test "beyond the tolerance, an unchanged file may be a suspect" with scenarios {
+  with_twelve_deeds(() => {
+    for number in [101, 106] { write_file(deed(number), "oops\n") }
+    expect run_command("check deeds page.txt") == verdict(3, [
+      "INCONCLUSIVE: 4 suspects remain, and the tolerance is 1; some may be unchanged",
+      "suspect 1 101.txt",
+      "suspect 2 102.txt",
+      "suspect 5 105.txt",
+      "suspect 6 106.txt",
+    ])
+  })
+}
+
+test "a page with a line that's lost, or from another page, blames no file" with scenarios {
+  rows = page_of_twelve_at_2.lines()
+  foreign = "004 91ee29cf18 76a9058916 cffb44d796 92e50dee01 e210438379 48ae9557ac  8ba1e508"
+  (row, instead, problem) = each(
+    (3, "", "line 004 is missing or out of place"),
+    (5, "", "the page stops before its end line"),
+    (3, foreign, "the lines don't all come from the same page"),
+  )
+  with_twelve_deeds(() => {
+    write_file(deed(104), "oops\n")
+    write_file("page.txt", page_of_twelve_at_2.replace(rows[row], instead))
+    expect run_command("check deeds page.txt") == verdict(4, ["BAD PAGE: {problem}"])
+  })
+}
+
+test "a sealed page with one wrong sum blames no file" with scenarios {
+  with_twelve_deeds(() => {
+    write_file(
+      "page.txt",
+      """
+        001 onepage format 1 recorded 2027-01-08                               08b79420
+        002 files 12 names 58c9430b5e05ad2d                                    0ef072aa
+        003 tolerance 1 field 4 degree 1 groups 7                              bbc8d17e
+        004 91ee29cf19 76a9058916 cffb44d796 076d66c86f c0b690dcde b32dac3e1c  3fb2d042
+        005 6c1b9ddd39                                                         3d7c36d6
+        006 end seal 12797fef1ff84add                                          dfe2bd2c
+        """,
+    )
+    expect run_command("check deeds page.txt") == verdict(3, [
+      "INCONCLUSIVE: a group fails with no suspect in it; a changed file may not be listed",
+    ])
+  })
+}
+
+test "a file that's moved into a folder of its own name is missing" with scenarios {
+  with_twelve_deeds(() => {
+    save_list()
+    move_file("105.txt", "105.txt/scan")
+    expect run_command(check_with_list) == verdict(1, [
+      "CHANGED: 1 of 12 files, and 1 added",
+      "missing 5 105.txt",
+      "added 105.txt/scan",
+    ])
+  })
+}
+
+test "a lost folder's files are missing, though another folder has its name" with scenarios {
+  scenarios.run(main, autostart: false, () => {
+    for box in ["box1", "box2", "box3", "box4"] {
+      for number in 1..=2 {
+        write_file("deeds/{box}/{number}.txt", "deed {number} of {box}\n")
+      }
+    }
+
+    write_file(
+      "page.txt",
+      """
+        001 onepage format 1 recorded 2027-01-08                               08b79420
+        002 files 8 names 84ec5bcd861cb634                                     b4f7352b
+        003 tolerance 2 field 2 degree 0 groups 8                              eafd8101
+        004 fc7b32e32c afbd9bff6f 77673e2ae8 94632f8dfa 7a153e9096 95eef8d6b1  e029d8cd
+        005 0bd57fea46 a123f3eed3                                              886794c2
+        006 end seal 9cd84e4bb7326115                                          adc49b7a
+        """,
+    )
+    save_list()
+    for number in 1..=2 { move_file("box4/{number}.txt", "box3/{number}.txt") }
+    write_file("ledger.txt", "moved box3 -> lost/box3\nmoved box4 -> box3\n")
+    expect run_command(check_with_both) == CommandResult {
+      ..verdict(1, [
+        "CHANGED: 2 of 8 files",
+        "missing 5 box3/1.txt",
+        "missing 6 box3/2.txt",
+        "ledger: 2 moved, 0 added",
+      ]),
+      stderr: "onepage: ledger line 1 covers no file\n",
+    }
+  })
+}
