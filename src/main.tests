@@ -5,9 +5,15 @@ import server/scenarios {
   CommandResult, main_host, read_file, remove_file, run_command, start_command, wait, write_file,
 }
 
+fn on_machine(scene: fn()) { scenarios.run(main, autostart: false, () => scene()) }
+
+fn deny(path: Str) { main_host().edit_disk((edit disk) => disk.denied.push(path)) }
+
+const list_not_used = "onepage: the list doesn't match the page, so it wasn't used\n"
+
 // Runs a scene on a machine whose folder `deeds` has the files 001.txt to 100.txt.
 fn with_archive(scene: fn()) {
-  scenarios.run(main, autostart: false, () => {
+  on_machine(() => {
     for number in 1..=100 { write_file(deed(number), "deed {number}") }
     scene()
   })
@@ -42,16 +48,16 @@ test "record prints no page unless it can read the whole archive" with scenarios
   with_archive(() => {
     expect run_command("record nowhere") == refusal(2, "nowhere: no such file or folder")
     expect run_command("record deeds -t 0").exit_code == 2
-    main_host().edit_disk((edit disk) => { disk.denied = [deed(7)] })
+    deny(deed(7))
     expect run_command("record deeds") == refusal(2, "can't read 007.txt: access is denied")
   })
 }
 
-// Also records the archive at tolerance 2 in the file `page`, and gives the scene that page's text.
+// Also records the archive at tolerance 2 in page.txt, and gives the scene that page's text.
 fn with_page(scene: fn(Str)) {
   with_archive(() => {
     printed = run_command("record deeds -t 2").stdout
-    write_file("page", printed)
+    write_file("page.txt", printed)
     scene(printed)
   })
 }
@@ -63,7 +69,7 @@ fn verdict(exit_code: Int, rows: [Str]) -> CommandResult {
 test "an unchanged archive is intact" with scenarios {
   with_page(printed => {
     intact = verdict(0, ["INTACT: no change in 100 files"])
-    expect run_command("check deeds page") == intact
+    expect run_command("check deeds page.txt") == intact
     expect run_command("check deeds -", input: printed.upper_ascii()) == intact
   })
 }
@@ -76,32 +82,32 @@ test "two files that swap their contents are named" (a: DeedNumber, b: DeedNumbe
     write_file(deed(a), "deed {b}")
     write_file(deed(b), "deed {a}")
     rows = [a, b].sorted().map(number => "changed {number} {number.zero_pad(3)}.txt")
-    expect run_command("check deeds page")
+    expect run_command("check deeds page.txt")
       == verdict(1, ["CHANGED: 2 of 100 files", rows[0], rows[1]])
   })
 }
 
 test "a file that can't be read is named, but isn't said to have changed" with scenarios {
   with_page(_ => {
-    main_host().edit_disk((edit disk) => { disk.denied = [deed(7)] })
+    deny(deed(7))
     headline = "INCONCLUSIVE: 1 of 100 files couldn't be read, and may be unchanged"
     unreadable = "unreadable 7 007.txt (access is denied)"
-    expect run_command("check deeds page") == verdict(3, [headline, unreadable])
+    expect run_command("check deeds page.txt") == verdict(3, [headline, unreadable])
 
     // Within the tolerance, a file that did change is still named for certain.
     write_file(deed(60), "")
-    expect run_command("check deeds page")
+    expect run_command("check deeds page.txt")
       == verdict(3, [headline, unreadable, "changed 60 060.txt"])
   })
 }
 
 test "whatever fails, a check gives the true verdict or none" with scenarios {
-  scenarios.run(main, autostart: false, () => {
+  on_machine(() => {
     for name in ["a", "box/b"] { write_file("deeds/{name}", "deed") }
-    write_file("page", run_command("record deeds").stdout)
+    save_page()
     write_file("deeds/box/b", each("deed", "dead"))
-    truth = run_command("check deeds page")
-    found = simulate(() => run_command("check deeds page"))
+    truth = run_command("check deeds page.txt")
+    found = simulate(() => run_command("check deeds page.txt"))
     expect found.exit_code is not (0 | 1 | 4)
       or (found.exit_code, found.stdout) == (truth.exit_code, truth.stdout)
   })
@@ -110,7 +116,7 @@ test "whatever fails, a check gives the true verdict or none" with scenarios {
 test "one change more than the tolerance is inconclusive" with scenarios {
   with_page(_ => {
     for number in 1..=3 { write_file(deed(number), "") }
-    expect run_command("check deeds page") == verdict(3, [
+    expect run_command("check deeds page.txt") == verdict(3, [
       "INCONCLUSIVE: 3 suspects remain, and the tolerance is 2; some may be unchanged",
       "suspect 1 001.txt",
       "suspect 2 002.txt",
@@ -146,24 +152,24 @@ test "a removed or renamed file doesn't get its neighbors blamed" with scenarios
   with_page(_ => {
     differs = "INCONCLUSIVE: files were added, removed or renamed"
     remove_file(deed(99))
-    expect run_command("check deeds page")
+    expect run_command("check deeds page.txt")
       == verdict(3, ["{differs} (the page has 100, and the archive 99)"])
     write_file(deed(101), "deed 99")
-    expect run_command("check deeds page")
+    expect run_command("check deeds page.txt")
       == verdict(3, ["{differs} (the page has 100, and the archive 100)"])
   })
 }
 
 test "with the list, added and missing files are named beside changed ones" with scenarios {
   with_page(_ => {
-    write_file("list", run_command("list deeds").stdout)
-    expect run_command("check deeds page --list list").exit_code == 0
+    save_list()
+    expect run_command(check_with_list).exit_code == 0
     write_file(deed(0), "")
-    expect run_command("check deeds page --list list")
+    expect run_command(check_with_list)
       == verdict(1, ["CHANGED: 0 of 100 files, and 1 added", "added 000.txt"])
     remove_file(deed(5))
     write_file(deed(60), "")
-    expect run_command("check deeds page --list list") == verdict(1, [
+    expect run_command(check_with_list) == verdict(1, [
       "CHANGED: 2 of 100 files, and 1 added",
       "missing 5 005.txt",
       "changed 60 060.txt",
@@ -174,21 +180,19 @@ test "with the list, added and missing files are named beside changed ones" with
 
 test "a list that the page doesn't vouch for isn't used" with scenarios {
   with_page(_ => {
-    write_file("list", run_command("list deeds").stdout.replace("009.txt", "009.text"))
+    write_file("names.txt", run_command("list deeds").stdout.replace("009.txt", "009.text"))
     remove_file(deed(5))
-    expect run_command("check deeds page --list list") == CommandResult {
-      ..run_command("check deeds page"),
-      stderr: "onepage: the list doesn't match the page, so it wasn't used\n",
-    }
+    expect run_command(check_with_list)
+      == CommandResult { ..run_command("check deeds page.txt"), stderr: list_not_used }
   })
 }
 
 test "a file whose place a folder has taken is missing" with scenarios {
   with_page(_ => {
-    write_file("list", run_command("list deeds").stdout)
+    save_list()
     remove_file(deed(5))
     write_file("{deed(5)}/scan", "deed 5")
-    expect run_command("check deeds page --list list") == verdict(1, [
+    expect run_command(check_with_list) == verdict(1, [
       "CHANGED: 1 of 100 files, and 1 added",
       "missing 5 005.txt",
       "added 005.txt/scan",
@@ -199,7 +203,7 @@ test "a file whose place a folder has taken is missing" with scenarios {
 // Runs a scene on a machine with the files 101.txt to 112.txt, and a page that was printed for
 // them.
 fn with_twelve_deeds(scene: fn()) {
-  scenarios.run(main, autostart: false, () => {
+  on_machine(() => {
     for number in 101..=112 { write_file(deed(number), "deed {number}\n") }
     write_file("page.txt", page_of_twelve)
     scene()
@@ -293,7 +297,7 @@ fn each_list() -> Str? {
     }
     else => {
       write_file("names.txt", right)
-      main_host().edit_disk((edit disk) => disk.denied.push("names.txt"))
+      deny("names.txt")
       "can't read the list names.txt: access is denied"
     }
   }
@@ -302,9 +306,7 @@ fn each_list() -> Str? {
 test "while the names match, no list changes the report or the exit code" with scenarios {
   with_twelve_deeds(() => {
     for number in 1..=each(0, 1, 2) { write_file(deed(100 + number), "oops") }
-    if each(true, false) {
-      main_host().edit_disk((edit disk) => disk.denied.push(deed(112)))
-    }
+    if each(true, false) { deny(deed(112)) }
 
     stderr: Text = if each_list() is some(problem) { "onepage: {problem}; {advice}\n" } else { "" }
     expect run_command(check_with_list)
@@ -324,7 +326,7 @@ test "a bad page comes before any list" with scenarios {
 test "a bad list is reported with no advice if the archive can't be listed" with scenarios {
   with_twelve_deeds(() => {
     write_file("deeds/locked/a", "")
-    main_host().edit_disk((edit disk) => disk.denied.push("deeds/locked"))
+    deny("deeds/locked")
     without_list = "check {each("deeds", "nowhere")} page.txt"
     stopped = run_command(without_list)
     expect stopped.exit_code == 2
@@ -335,10 +337,8 @@ test "a bad list is reported with no advice if the archive can't be listed" with
     }
 
     write_file("names.txt", list_lines(1, 6))
-    expect run_command("{without_list} --list names.txt") == CommandResult {
-      ..stopped,
-      stderr: "onepage: the list doesn't match the page, so it wasn't used\n" + stopped.stderr,
-    }
+    expect run_command("{without_list} --list names.txt")
+      == CommandResult { ..stopped, stderr: list_not_used + stopped.stderr }
 
     write_file("names.txt", list_lines(1, 12))
     expect run_command("{without_list} --list names.txt") == stopped
@@ -348,14 +348,10 @@ test "a bad list is reported with no advice if the archive can't be listed" with
 test "a new list isn't advised if a file is lost during the check" with scenarios {
   with_twelve_deeds(() => {
     write_file("names.txt", list_lines(1, 6))
-    expect main_host().edit_disk((edit disk) => disk.stall(deed(107)))
-    running = start_command(check_with_list)
-    wait(1s)
-    remove_file(deed(107))
-    _ = main_host().edit_disk((edit disk) => disk.stall(none))
-    expect running.wait_for_exit(1m) == 1
-    expect running.stdout() == "CHANGED: 1 of 12 files\nmissing 7 107.txt\n"
-    expect running.stderr() == "onepage: the list doesn't match the page, so it wasn't used\n"
+    expect run_held_at(deed(107), check_with_list, () => remove_file(deed(107))) == CommandResult {
+      ..verdict(1, ["CHANGED: 1 of 12 files", "missing 7 107.txt"]),
+      stderr: list_not_used,
+    }
   })
 }
 
@@ -372,7 +368,7 @@ test "once the names differ, a bad list is reported and a new one isn't advised"
 }
 
 test "a change in a hidden folder is found" with scenarios {
-  scenarios.run(main, autostart: false, () => {
+  on_machine(() => {
     write_file("deeds/.old/1998.txt", "ledgar\n")
     write_file("deeds/.old/.keep/1997.txt", "older\n")
     write_file("deeds/box/.drafts/a.txt", "draft\n")
@@ -393,7 +389,7 @@ test "a change in a hidden folder is found" with scenarios {
 }
 
 test "list escapes names that could control a terminal" with scenarios {
-  scenarios.run(main, autostart: false, () => {
+  on_machine(() => {
     for name in ["a\u{1b}[2Jb", "c\u{202e}d", "t\tu"] { write_file("deeds/{name}", "x") }
     expect run_command("list deeds") == verdict(0, [`1 a\x1b[2Jb`, `2 c\xe2\x80\xaed`, `3 t\x09u`])
   })
@@ -402,14 +398,14 @@ test "list escapes names that could control a terminal" with scenarios {
 test "so does every line of a report, and every message" with scenarios {
   odd = "\u{1b}[8m\t\u{202e}"
   shown = `\x1b[8m\x09\xe2\x80\xae`
-  scenarios.run(main, autostart: false, () => {
+  on_machine(() => {
     for letter in ["a", "b", "c"] { write_file("deeds/{letter}{odd}", "deed") }
     tolerance = each(1, 3)
-    write_file("page.txt", run_command("record deeds -t {tolerance}").stdout)
-    write_file("names.txt", run_command("list deeds").stdout)
+    save_page("-t {tolerance}")
+    save_list()
     write_file("deeds/a{odd}", "oops")
     remove_file("deeds/b{odd}")
-    main_host().edit_disk((edit disk) => disk.denied.push("deeds/c{odd}"))
+    deny("deeds/c{odd}")
     write_file("deeds/d{odd}/e", "")
     expect run_command(check_with_list).stdout.lines()[1..] == [
       "{if tolerance == 3 { "changed" } else { "suspect" }} 1 a{shown}",
@@ -419,7 +415,7 @@ test "so does every line of a report, and every message" with scenarios {
     ]
     expect run_command("record deeds") == refusal(2, "can't read c{shown}: access is denied")
 
-    main_host().edit_disk((edit disk) => disk.denied.push("deeds/d{odd}"))
+    deny("deeds/d{odd}")
     expect run_command("list deeds")
       == refusal(2, `deeds/d\u{1b}[8m\u{9}\u{202e}: access is denied`)
   })
@@ -454,7 +450,7 @@ test "so are any number of them" (slips: List<Bool>) with scenarios {
 const list_with_ledger = "list deeds --ledger ledger.txt"
 
 test "list prints the traced names, numbered in their own order" with scenarios {
-  scenarios.run(main, autostart: false, () => {
+  on_machine(() => {
     for name in ["z/b.txt", "c.txt", "x -> y.txt", "Thumbs.db"] { write_file("deeds/{name}", "x") }
     write_file("ledger.txt", "moved a -> z\nmoved b\\x09.txt -> x -\\x3e y.txt\nadded Thumbs.db\n")
     expect run_command(list_with_ledger) == verdict(0, ["1 a/b.txt", `2 b\x09.txt`, "3 c.txt"])
@@ -503,7 +499,7 @@ test "list prints nothing if the ledger is refused" with scenarios {
 // Runs a scene on a machine whose archive has four files in each of box1, box10 and box2, and a
 // page that was printed for them at tolerance 1.
 fn with_boxes(scene: fn()) {
-  scenarios.run(main, autostart: false, () => {
+  on_machine(() => {
     for box in ["box1", "box10", "box2"] {
       for number in 1..=4 {
         write_file("deeds/{box}/{number}.txt", "deed {number} of {box}\n")
@@ -537,6 +533,10 @@ fn move_box(from: Str, to: Str) {
   for number in 1..=4 { move_file("{from}/{number}.txt", "{to}/{number}.txt") }
 }
 
+fn save_page(options: Str = "") {
+  write_file("page.txt", run_command("record deeds {options}").stdout)
+}
+
 fn save_list() { write_file("names.txt", run_command("list deeds").stdout) }
 
 test "with a ledger, the page alone checks a tidied archive" with scenarios {
@@ -554,7 +554,7 @@ test "with a ledger, the page alone checks a tidied archive" with scenarios {
     expect run_command(check_with_ledger) == intact
 
     // A file that's set aside isn't read.
-    main_host().edit_disk((edit disk) => disk.denied.push("deeds/inbox/new.txt"))
+    deny("deeds/inbox/new.txt")
     expect run_command(check_with_ledger) == intact
   })
 }
@@ -587,7 +587,7 @@ test "so is a suspect, or a file that can't be read" with scenarios {
     move_file("102.txt", "c")
     write_file("ledger.txt", "moved 101.txt -> a\tb\nmoved 102.txt -> c")
     write_file("deeds/a\tb", "oops")
-    main_host().edit_disk((edit disk) => disk.denied.push("deeds/c"))
+    deny("deeds/c")
     expect run_command(check_with_ledger) == verdict(3, [
       "INCONCLUSIVE: 2 suspects remain, and the tolerance is 1; some may be unchanged",
       `suspect 1 101.txt -> a\x09b`,
@@ -661,14 +661,8 @@ test "nor has one that's lost during the check" with scenarios {
   with_twelve_deeds(() => {
     move_file("107.txt", "seven")
     write_file("ledger.txt", "moved 107.txt -> seven")
-    expect main_host().edit_disk((edit disk) => disk.stall("deeds/seven"))
-    running = start_command(check_with_ledger)
-    wait(1s)
-    remove_file("deeds/seven")
-    _ = main_host().edit_disk((edit disk) => disk.stall(none))
-    expect running.wait_for_exit(1m) == 1
-    expect running.stdout()
-      == "CHANGED: 1 of 12 files\nmissing 7 107.txt\nledger: 0 moved, 0 added\n"
+    expect run_held_at("deeds/seven", check_with_ledger, () => remove_file("deeds/seven"))
+      == verdict(1, ["CHANGED: 1 of 12 files", "missing 7 107.txt", "ledger: 0 moved, 0 added"])
   })
 }
 
@@ -686,10 +680,8 @@ test "a refused ledger stops a check, and a bad list is still reported" with sce
     stderr = each_refused_ledger()
     expect run_command(check_with_ledger) == CommandResult { exit_code: 2, stderr }
     write_file("names.txt", list_lines(1, 6))
-    expect run_command(check_with_both) == CommandResult {
-      exit_code: 2,
-      stderr: "onepage: the list doesn't match the page, so it wasn't used\n" + stderr,
-    }
+    expect run_command(check_with_both)
+      == CommandResult { exit_code: 2, stderr: list_not_used + stderr }
   })
 }
 
@@ -724,7 +716,7 @@ test "a folder that was copied and not moved is refused" with scenarios {
 }
 
 test "a move into an occupied folder is refused, if the list shows it" with scenarios {
-  scenarios.run(main, autostart: false, () => {
+  on_machine(() => {
     for number, word in ["one", "two", "three"] {
       write_file("deeds/box1/{number + 1}.txt", "{word}\n")
     }
@@ -751,7 +743,7 @@ test "a move into an occupied folder is refused, if the list shows it" with scen
 
 test "a move onto a lost folder's name is refused, unless that's moved away first" with scenarios {
   with_boxes(() => {
-    write_file("page.txt", run_command("record deeds -t 4").stdout)
+    save_page("-t 4")
     save_list()
     for number in 1..=4 { remove_file("deeds/box1/{number}.txt") }
     move_box("box2", "box1")
@@ -839,8 +831,14 @@ fn take_step(step: Step, edit names: List<Text>) -> Bool {
   true
 }
 
-// Copies the boxes' files into the folder `later`, under the names that the steps gave them.
-fn copy_to_later(names: [Text]) {
+// Copies the boxes' files into the folder `later`, under the names that the steps give them, and
+// returns those names. The steps go in ledger.txt, even those that are marked as not taken.
+fn rearrange(steps: [(Step, Bool)]) -> List<Text> {
+  var names = names_in_boxes(), typed = ""
+  for (step, is_taken) in steps {
+    if not is_taken or take_step(step, edit names) { typed.add(step.line()) }
+  }
+
   for file, name in names {
     if file >= 12 {
       write_file("later/{name}", "stray")
@@ -848,7 +846,13 @@ fn copy_to_later(names: [Text]) {
       write_file("later/{name}", contents)
     }
   }
+
+  write_file("ledger.txt", typed)
+  names
 }
+
+// Takes every step that it writes down, so the ledger is true.
+fn rearrange_truly(steps: [Step]) -> List<Text> { rearrange(steps.map(step => (step, true))) }
 
 fn names_in_boxes() -> List<Text> {
   ["box1", "box10", "box2"].flat_map(box => List.filled_by(4, at => "{box}/{at + 1}.txt"))
@@ -875,13 +879,7 @@ test "with a true ledger, the same files are blamed as if nothing had moved" (
     if second is some(harm) and harm != first { do_harm(harm) }
     unmoved = run_command(check_with_list)
 
-    var names = names_in_boxes(), typed = ""
-    for step in steps {
-      if take_step(step, edit names) { typed.add(step.line()) }
-    }
-
-    copy_to_later(names)
-    write_file("ledger.txt", typed)
+    names = rearrange_truly(steps)
     found = run_command(check_with_both.replace("deeds", "later"))
     expect found.exit_code == unmoved.exit_code
 
@@ -908,18 +906,12 @@ test "with a true ledger, the same files are blamed as if nothing had moved" (
 // The files are all alike, so any of them could stand in for the one that's harmed.
 test "no ledger hides damage, or makes one file do for two" (steps: List<(Step, Bool)>, harm: Harm)
     with scenarios {
-  scenarios.run(main, autostart: false, () => {
-    var names = names_in_boxes(), typed = ""
-    for name in names { write_file("deeds/{name}", "deed") }
-    write_file("page.txt", run_command("record deeds").stdout)
+  on_machine(() => {
+    for name in names_in_boxes() { write_file("deeds/{name}", "deed") }
+    save_page()
     save_list()
     do_harm(harm)
-    for (step, is_taken) in steps {
-      if not is_taken or take_step(step, edit names) { typed.add(step.line()) }
-    }
-
-    copy_to_later(names)
-    write_file("ledger.txt", typed)
+    _ = rearrange(steps)
     for command in [check_with_ledger, check_with_both] {
       expect run_command(command.replace("deeds", "later")).exit_code is 1 | 2 | 3
     }
@@ -927,9 +919,9 @@ test "no ledger hides damage, or makes one file do for two" (steps: List<(Step, 
 }
 
 test "nor does one that leads a lost file to its twin" with scenarios {
-  scenarios.run(main, autostart: false, () => {
+  on_machine(() => {
     for name in ["a", "b"] { write_file("deeds/{name}", "deed") }
-    write_file("page.txt", run_command("record deeds").stdout)
+    save_page()
     save_list()
     remove_file("deeds/a")
     write_file("ledger.txt", "moved b -> c\nmoved a -> b")
@@ -941,9 +933,9 @@ test "nor does one that leads a lost file to its twin" with scenarios {
 }
 
 test "whatever fails, a check with a ledger gives the true verdict or none" with scenarios {
-  scenarios.run(main, autostart: false, () => {
+  on_machine(() => {
     for name in ["a", "box/b"] { write_file("deeds/{name}", "deed") }
-    write_file("page.txt", run_command("record deeds").stdout)
+    save_page()
     remove_file("deeds/box/b")
     write_file("deeds/old/b", each("deed", "dead"))
     write_file("ledger.txt", "moved box -> old")
@@ -957,7 +949,7 @@ test "whatever fails, a check with a ledger gives the true verdict or none" with
 // Runs a scene on a machine whose archive has four files in each of box1, box2 and box3, and a page
 // that was printed for them at tolerance 1. The clutter came later.
 fn with_clutter(clutter: [Str], scene: fn()) {
-  scenarios.run(main, autostart: false, () => {
+  on_machine(() => {
     for box in ["box1", "box2", "box3"] {
       for number in 1..=4 {
         write_file("deeds/{box}/{number}.txt", "deed {number} of {box}\n")
@@ -1024,7 +1016,7 @@ test "a ledger doesn't see ignored files" with scenarios {
 }
 
 test "the archive's own folder is never ignored" with scenarios {
-  scenarios.run(main, autostart: false, () => {
+  on_machine(() => {
     for name in [
       ".DS_Store", "a.txt", "box/.DS_Store", "box/b.txt", "box/deeds/c.txt", "deeds.txt",
     ] {
@@ -1054,7 +1046,7 @@ test "any other is refused" with scenarios {
 }
 
 test "record refuses an archive with nothing but ignored files" with scenarios {
-  scenarios.run(main, autostart: false, () => {
+  on_machine(() => {
     for name in ["Thumbs.db", "box/Thumbs.db"] { write_file("deeds/{name}", "x") }
     expect run_command("record deeds --ignore Thumbs.db") == refusal(2, "the archive has no files")
   })
@@ -1116,7 +1108,7 @@ test "a file that only traces to an ignored name is still checked" with scenario
 // their list.
 fn with_tolerance_3(scene: fn()) {
   with_clutter([], () => {
-    write_file("page.txt", run_command("record deeds").stdout)
+    save_page()
     scene()
   })
 }
@@ -1145,7 +1137,7 @@ test "the first recorded name is given, whether it was ignored or came to be" wi
   with_tolerance_3(() => {
     (clutter, first) = each(("box3/Thumbs.db", "box2/3.txt"), ("box1/Thumbs.db", "box1/Thumbs.db"))
     write_file("deeds/{clutter}", "t")
-    write_file("page.txt", run_command("record deeds").stdout)
+    save_page()
     save_list()
     move_box("box2", "old/box2")
     move_file("old/box2/3.txt", "old/Thumbs.db")
@@ -1176,13 +1168,7 @@ test "with a true ledger, whatever is ignored, only a harmed file is blamed" (
   with_boxes(() => {
     save_list()
     if harm is some(done) { do_harm(done) }
-    var names = names_in_boxes(), typed = ""
-    for step in steps {
-      if take_step(step, edit names) { typed.add(step.line()) }
-    }
-
-    copy_to_later(names)
-    write_file("ledger.txt", typed)
+    names = rearrange_truly(steps)
     command = check_with_both.replace("deeds", "later")
     found = run_command("{command} --ignore {ignored.name}")
 
@@ -1223,13 +1209,7 @@ test "clutter under an ignored name changes no page, list, report or exit code" 
   with_boxes(() => {
     save_list()
     if harm is some(done) { do_harm(done) }
-    var names = names_in_boxes(), typed = ""
-    for (step, is_taken) in steps {
-      if not is_taken or take_step(step, edit names) { typed.add(step.line()) }
-    }
-
-    copy_to_later(names)
-    write_file("ledger.txt", typed)
+    names = rearrange(steps)
     commands = [
       "record deeds",
       "list deeds",
@@ -1284,7 +1264,7 @@ test "a file or a folder that's moved during the listing isn't dropped" with sce
 }
 
 test "clutter that appears while a deep tree is listed isn't a change" with scenarios {
-  scenarios.run(main, autostart: false, () => {
+  on_machine(() => {
     deep = "d/".repeat(70) + "deed"
     for name in [deep, "d/z/deed"] { write_file("deeds/{name}", "deed") }
     write_file("deeds/d/clutter", "")
@@ -1435,8 +1415,6 @@ test "however much clutter comes and goes, it isn't a change" (gaps: List<Gap>) 
   })
 }
 
-const list_not_used = "onepage: the list doesn't match the page, so it wasn't used\n"
-
 // Runs a check, and holds it up at its last file while something else happens.
 fn check_while(command: Str, meanwhile: fn()) -> CommandResult {
   run_held_at("deeds/box2/4.txt", command, meanwhile)
@@ -1461,7 +1439,7 @@ fn each_event() {
     5 => write_file("deeds/{each("a", "box10/5.txt", "z/z")}", "new")
     6 => rename("deeds/box1/1.txt", "deeds/{each("box1/0.txt", "box10/5.txt", "Thumbs.db")}")
     7 => rename("deeds/box1", "deeds/box01")
-    8 => main_host().edit_disk((edit disk) => disk.denied.push("deeds/box1"))
+    8 => deny("deeds/box1")
     9 => rename("deeds", "deeds-old")
     else => {
       rename("deeds", "deeds-old")
@@ -1542,7 +1520,7 @@ test "record warns that a linked folder isn't covered" with scenarios {
     expect run_command("list deeds") == CommandResult { stdout: "{list_lines(1, 12)}13 disk2\n" }
 
     // There's no warning without a page.
-    main_host().edit_disk((edit disk) => disk.denied.push(deed(101)))
+    deny(deed(101))
     expect run_command("record deeds") == refusal(2, "can't read 101.txt: access is denied")
   })
 }
@@ -1667,7 +1645,7 @@ test "a file that's moved into a folder of its own name is missing" with scenari
 }
 
 test "a lost folder's files are missing, though another folder has its name" with scenarios {
-  scenarios.run(main, autostart: false, () => {
+  on_machine(() => {
     for box in ["box1", "box2", "box3", "box4"] {
       for number in 1..=2 {
         write_file("deeds/{box}/{number}.txt", "deed {number} of {box}\n")
