@@ -500,15 +500,18 @@ test "list prints nothing if the ledger is refused" with scenarios {
 // page that was printed for them at tolerance 1.
 fn with_boxes(scene: fn()) {
   on_machine(() => {
-    for box in ["box1", "box10", "box2"] {
-      for number in 1..=4 {
-        write_file("deeds/{box}/{number}.txt", "deed {number} of {box}\n")
-      }
-    }
-
+    fill_boxes(["box1", "box10", "box2"], 4)
     write_file("page.txt", page_of_boxes)
     scene()
   })
+}
+
+fn fill_boxes(boxes: [Str], files_in_box: Int) {
+  for box in boxes {
+    for number in 1..=files_in_box {
+      write_file("deeds/{box}/{number}.txt", "deed {number} of {box}\n")
+    }
+  }
 }
 
 const page_of_boxes = """
@@ -946,58 +949,40 @@ test "whatever fails, a check with a ledger gives the true verdict or none" with
   })
 }
 
-// Runs a scene on a machine whose archive has four files in each of box1, box2 and box3, and a page
-// that was printed for them at tolerance 1. The clutter came later.
-fn with_clutter(clutter: [Str], scene: fn()) {
-  on_machine(() => {
-    for box in ["box1", "box2", "box3"] {
-      for number in 1..=4 {
-        write_file("deeds/{box}/{number}.txt", "deed {number} of {box}\n")
-      }
-    }
-
-    write_file("page.txt", page_before_clutter)
-    save_list()
-    for name in clutter { write_file("deeds/{name}", "clutter") }
-    scene()
-  })
+fn add_clutter(names: [Str]) {
+  for name in names { write_file("deeds/{name}", "clutter") }
 }
 
-const page_before_clutter = """
-  001 onepage format 1 recorded 2027-01-08                               08b79420
-  002 files 12 names 9fa3f19ac7ec8793                                    5eaaf95e
-  003 tolerance 1 field 4 degree 1 groups 7                              bbc8d17e
-  004 b6d38f197a 401ec2ee01 72583f09d9 8cd5f56bcd c41b13c03b 406df20bee  31cd051e
-  005 f19780b0f8                                                         821efe52
-  006 end seal 307865bc95c8ddc2                                          6e7a8f44
-  """
-
 test "files and folders of an ignored name are passed over, and damage isn't" with scenarios {
-  with_clutter(["@eaDir/index", "box2/@eaDir/3.txt/small.jpg", "box3/@eaDir"], () => {
+  with_boxes(() => {
+    add_clutter(["@eaDir/index", "box10/@eaDir/3.txt/small.jpg", "box2/@eaDir"])
     expect page.read(run_command("record deeds -t 1 --ignore @eaDir").stdout).sums
-      == page.read(page_before_clutter).sums
-    write_file("deeds/box2/3.txt", "damaged\n")
+      == page.read(page_of_boxes).sums
+    write_file("deeds/box10/3.txt", "damaged\n")
     expect run_command("check deeds page.txt --ignore @eaDir")
-      == verdict(1, ["CHANGED: 1 of 12 files", "changed 7 box2/3.txt"])
+      == verdict(1, ["CHANGED: 1 of 12 files", "changed 7 box10/3.txt"])
   })
 }
 
 test "an ignored name is matched whole, with no wildcards or escapes" with scenarios {
-  others = ["box2/thumbs.db", "box3/Thumbs.db.bak", "box3/old Thumbs.db"]
-  with_clutter(["box1/Thumbs.db", "box1/*.bak", others[0], others[1], others[2]], () => {
+  others = ["box10/thumbs.db", "box2/Thumbs.db.bak", "box2/old Thumbs.db"]
+  with_boxes(() => {
+    save_list()
+    add_clutter(["box1/Thumbs.db", "box1/*.bak", others[0], others[1], others[2]])
     more = each("", `--ignore '\x74humbs.db'`, "--ignore Thumbs --ignore Thumbs.db")
     expect run_command("{check_with_list} --ignore Thumbs.db --ignore '*.bak' {more}")
       == verdict(1, [
         "CHANGED: 0 of 12 files, and 3 added",
-        "added box2/thumbs.db",
-        "added box3/Thumbs.db.bak",
-        "added box3/old Thumbs.db",
+        "added box10/thumbs.db",
+        "added box2/Thumbs.db.bak",
+        "added box2/old Thumbs.db",
       ])
   })
 }
 
 test "ignored files aren't counted when the names differ" with scenarios {
-  with_clutter([".DS_Store", "box1/.DS_Store", "box2/note.txt"], () => {
+  with_boxes(() => {
+    add_clutter([".DS_Store", "box1/.DS_Store", "box10/note.txt"])
     expect run_command("check deeds page.txt --ignore .DS_Store") == verdict(3, [
       "INCONCLUSIVE: files were added, removed or renamed (the page has 12, and the archive 13)",
     ])
@@ -1005,9 +990,10 @@ test "ignored files aren't counted when the names differ" with scenarios {
 }
 
 test "a ledger doesn't see ignored files" with scenarios {
-  with_clutter(["box01/Thumbs.db", "box2/Thumbs.db", "inbox/Thumbs.db", "inbox/new.txt"], () => {
+  with_boxes(() => {
+    add_clutter(["box01/Thumbs.db", "box10/Thumbs.db", "inbox/Thumbs.db", "inbox/new.txt"])
     move_box("box1", "box01")
-    write_file("ledger.txt", "moved box1 -> box01\nadded box2/Thumbs.db\nadded inbox\n")
+    write_file("ledger.txt", "moved box1 -> box01\nadded box10/Thumbs.db\nadded inbox\n")
     expect run_command("{check_with_ledger} --ignore Thumbs.db") == CommandResult {
       ..verdict(0, ["INTACT: no change in 12 files", "ledger: 4 moved, 1 added"]),
       stderr: "onepage: ledger line 2 covers no file\n",
@@ -1030,14 +1016,16 @@ test "the archive's own folder is never ignored" with scenarios {
 
 test "any name that a file can have can be ignored" with scenarios {
   name = each("-x", "--list", "...", " ", "a,b", "a=b", `a\b`)
-  with_clutter([name], () => {
+  with_boxes(() => {
+    add_clutter([name])
     expect run_command("check deeds page.txt --ignore '{name}'")
       == verdict(0, ["INTACT: no change in 12 files"])
   })
 }
 
 test "any other is refused" with scenarios {
-  with_clutter(["box/Thumbs.db"], () => {
+  with_boxes(() => {
+    add_clutter(["box/Thumbs.db"])
     command = each("list deeds", "record deeds", "check deeds page.txt")
     name = each("box/Thumbs.db", "", ".", "..", "/", "box/")
     found = run_command("{command} --ignore Thumbs.db --ignore '{name}'")
@@ -1053,7 +1041,8 @@ test "record refuses an archive with nothing but ignored files" with scenarios {
 }
 
 test "a new list is advised with --ignore, after any --ledger" with scenarios {
-  with_clutter([".DS_Store", "box1/.DS_Store", "box2/Thumbs.db", "box3/scans/Thumbs.db"], () => {
+  with_boxes(() => {
+    add_clutter([".DS_Store", "box1/.DS_Store", "box10/Thumbs.db", "box2/scans/Thumbs.db"])
     ignoring = "--ignore .DS_Store --ignore Thumbs.db --ignore desktop.ini"
     write_file("names.txt", "1 box1/1.txt\n")
     expect run_command("check deeds page.txt {ignoring} --list names.txt") == CommandResult {
@@ -1075,8 +1064,9 @@ test "a new list is advised with --ignore, after any --ledger" with scenarios {
 }
 
 test "a recorded file that's ignored is neither read nor blamed" with scenarios {
-  (name, covered) = each(("3.txt", "box1/3.txt"), ("box2", "box2/1.txt"))
-  with_clutter([], () => {
+  (name, covered) = each(("3.txt", "box1/3.txt"), ("box10", "box10/1.txt"))
+  with_boxes(() => {
+    save_list()
     match each(0..3) {
       0 => {}
       1 => write_file("deeds/{covered}", "damaged")
@@ -1091,30 +1081,24 @@ test "a recorded file that's ignored is neither read nor blamed" with scenarios 
 }
 
 test "a file that only traces to an ignored name is still checked" with scenarios {
-  with_clutter([], () => {
+  with_boxes(() => {
+    save_list()
     move_box("box1", "box01")
     write_file("deeds/box1/1.txt", "clutter")
     write_file("ledger.txt", "moved box1 -> box01")
     expect run_command("{check_with_both} --ignore box1")
       == verdict(0, ["INTACT: no change in 12 files", "ledger: 4 moved, 0 added"])
 
-    remove_file("deeds/box2/1.txt")
+    remove_file("deeds/box10/1.txt")
     expect run_command("{check_with_both} --ignore box1")
-      == verdict(1, ["CHANGED: 1 of 12 files", "missing 5 box2/1.txt", "ledger: 4 moved, 0 added"])
-  })
-}
-
-// Runs a scene on a machine that has the clutter tests' boxes, a page for them at tolerance 3, and
-// their list.
-fn with_tolerance_3(scene: fn()) {
-  with_clutter([], () => {
-    save_page()
-    scene()
+      == verdict(1, ["CHANGED: 1 of 12 files", "missing 5 box10/1.txt", "ledger: 4 moved, 0 added"])
   })
 }
 
 test "a file that the ledger leaves under an ignored name isn't blamed" with scenarios {
-  with_tolerance_3(() => {
+  with_boxes(() => {
+    save_page("-t 3")
+    save_list()
     move_file("box1/2.txt", "trash/2.txt")
     if each(false, true) { remove_file("deeds/trash/2.txt") }
     write_file("ledger.txt", "moved box1/2.txt -> trash/2.txt\n")
@@ -1134,14 +1118,14 @@ test "a file that the ledger leaves under an ignored name isn't blamed" with sce
 }
 
 test "the first recorded name is given, whether it was ignored or came to be" with scenarios {
-  with_tolerance_3(() => {
-    (clutter, first) = each(("box3/Thumbs.db", "box2/3.txt"), ("box1/Thumbs.db", "box1/Thumbs.db"))
+  with_boxes(() => {
+    (clutter, first) = each(("box2/Thumbs.db", "box10/3.txt"), ("box1/Thumbs.db", "box1/Thumbs.db"))
     write_file("deeds/{clutter}", "t")
     save_page()
     save_list()
-    move_box("box2", "old/box2")
-    move_file("old/box2/3.txt", "old/Thumbs.db")
-    write_file("ledger.txt", "moved box2 -> old/box2\nmoved old/box2/3.txt -> old/Thumbs.db\n")
+    move_box("box10", "old/box10")
+    move_file("old/box10/3.txt", "old/Thumbs.db")
+    write_file("ledger.txt", "moved box10 -> old/box10\nmoved old/box10/3.txt -> old/Thumbs.db\n")
     expect run_command("{check_with_both} --ignore Thumbs.db") == refusal(
       2,
       "ledger line 2 covers no file\nonepage: --ignore covers the recorded file {first}",
@@ -1150,13 +1134,15 @@ test "the first recorded name is given, whether it was ignored or came to be" wi
 }
 
 test "a lost file that only passed through an ignored name is missing" with scenarios {
-  with_tolerance_3(() => {
-    move_box("box2", "kept")
+  with_boxes(() => {
+    save_page("-t 3")
+    save_list()
+    move_box("box10", "kept")
     remove_file("deeds/kept/1.txt")
     write_file("deeds/trash/junk", "j")
-    write_file("ledger.txt", "moved box2 -> trash/box2\nmoved trash/box2 -> kept\n")
+    write_file("ledger.txt", "moved box10 -> trash/box10\nmoved trash/box10 -> kept\n")
     expect run_command("{check_with_both} --ignore trash --ignore .DS_Store")
-      == verdict(1, ["CHANGED: 1 of 12 files", "missing 5 box2/1.txt", "ledger: 3 moved, 0 added"])
+      == verdict(1, ["CHANGED: 1 of 12 files", "missing 5 box10/1.txt", "ledger: 3 moved, 0 added"])
   })
 }
 
@@ -1481,7 +1467,8 @@ test "an option that takes one value can't be given twice" with scenarios {
     ("record deeds -t 3 --tolerance 3", "--tolerance"),
     ("record -t1 deeds -t2", "--tolerance"),
   )
-  with_clutter([], () => {
+  with_boxes(() => {
+    save_list()
     move_file("box1/1.txt", "a.txt")
     move_file("box1/2.txt", "b.txt")
     write_file("2026.txt", "moved box1/1.txt -> a.txt\n")
@@ -1646,12 +1633,7 @@ test "a file that's moved into a folder of its own name is missing" with scenari
 
 test "a lost folder's files are missing, though another folder has its name" with scenarios {
   on_machine(() => {
-    for box in ["box1", "box2", "box3", "box4"] {
-      for number in 1..=2 {
-        write_file("deeds/{box}/{number}.txt", "deed {number} of {box}\n")
-      }
-    }
-
+    fill_boxes(["box1", "box2", "box3", "box4"], 2)
     write_file(
       "page.txt",
       """
