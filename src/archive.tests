@@ -96,7 +96,7 @@ test "a folder that can't be listed isn't passed over" {
   expect readings() fails io.Error { reason: :denied, .. }
 }
 
-test "unless it's ignored, and then its neighbors still count" {
+test "an ignored folder that can't be listed is passed over, and its neighbors still count" {
   for name in ["a", "box/a", "box/locked/a", "box/z", "locked/a", "z"] {
     Fs.files["archive/{name}"] = []
   }

@@ -69,7 +69,7 @@ test "two changes that cancel in one group don't pass for an intact archive" {
   expect trial.run() == Diagnosis { verdict: :contradictory, suspects: [] }
 }
 
-test "nor do they make the list of other changes conclusive" {
+test "two changes that cancel in one group don't make the list of others conclusive" {
   var trial = Trial(64, 3)
   trial.digests.swap(1, 2)
   trial.change(63)

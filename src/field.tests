@@ -1,6 +1,6 @@
 const small_orders = [2, 3, 4, 5, 7, 8, 9, 11, 13, 16, 17, 19, 23, 25, 27, 29, 31, 32, 37]
 
-test "the prime powers up to 40" {
+test "the prime powers up to 40 are found" {
   for number in 2..=40 { expect is_prime_power(number) == small_orders.has(number) }
 }
 
@@ -46,7 +46,7 @@ test "the search finds a generator for every prime power up to 1,100" {
   }
 }
 
-test "the generators that printed pages depend on" {
+test "the generators that printed pages depend on haven't changed" {
   expect find_cycle(8, 2).powers == [1, 5, 7, 6, 3, 4, 2]
   expect find_cycle(9, 3).powers == [1, 4, 5, 6, 2, 8, 7, 3]
   expect find_cycle(16, 2).powers == [1, 9, 13, 15, 14, 7, 10, 5, 11, 12, 6, 3, 8, 4, 2]
@@ -93,7 +93,7 @@ fn plain_product(prime: Int, modulus: [Int], a: Int, b: Int) -> Int {
 }
 
 // The laws are proved, so products with the powers of x settle the rest.
-test "the products that printed pages depend on" {
+test "the products that printed pages depend on haven't changed" {
   for (order, prime, modulus) in extensions {
     field = Field.new(order)
     for a in 0..order {

@@ -14,7 +14,7 @@ test "only the entries have to be UTF-8" {
   expect read(`added caf\xe9`) == [added(1, concat(["caf", [0xe9]]))]
 }
 
-test "any byte may be escaped" {
+test "any byte of a name may be escaped" {
   expect read(`moved b\x09\x5C -> x -\x3e y\x2fz\x2f`) == [moved(1, "b\t\\", "x -> y/z")]
 }
 
@@ -28,7 +28,7 @@ test "a name can be copied from a list" (bytes: List<u8>) {
   expect read("added {roster.escape(name)}\n") == [added(1, name)]
 }
 
-test "any other line is malformed" {
+test "a line that isn't blank, a comment or an entry is malformed" {
   line = each(
     "added",
     "Added a",
@@ -45,7 +45,7 @@ test "any other line is malformed" {
   expect read(line) fails Malformed { lines: [1] }
 }
 
-test "so is a name with a bad escape, or an empty, . or .. part" {
+test "a name with a bad escape, or an empty, . or .. part, is malformed" {
   name = each("", "/", "/a", "a//", "a//b", ".", "./a", "a/..", `\x2e\x2e/a`, `a\`, `\x4`, `\xzz`)
   line = each("added {name}", "moved {name} -> a", "moved a -> {name}")
   expect read(line) fails Malformed { lines: [1] }

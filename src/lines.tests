@@ -28,7 +28,7 @@ test "any one wrong character fails its own line's check" {
   }
 }
 
-test "so does swapping two neighbors" {
+test "two neighbors that are swapped fail their line's check" {
   printed = print(sample)
   for at in 80..158 {
     if printed[at] == printed[at + 1] { continue }
@@ -38,7 +38,7 @@ test "so does swapping two neighbors" {
   }
 }
 
-test "so does a character that's dropped or typed twice, unless it's a spare space" {
+test "a dropped or doubled character fails its line's check, unless it's a spare space" {
   printed = print(sample)
   for at in 80..159 {
     if printed[at] == ' ' { continue }

@@ -395,7 +395,7 @@ test "list escapes names that could control a terminal" with scenarios {
   })
 }
 
-test "so does every line of a report, and every message" with scenarios {
+test "every line of a report and every message escapes its names" with scenarios {
   odd = "\u{1b}[8m\t\u{202e}"
   shown = `\x1b[8m\x09\xe2\x80\xae`
   on_machine(() => {
@@ -431,7 +431,7 @@ test "two miscopied lines are reported in one run, and a lost list isn't" with s
   })
 }
 
-test "so are any number of them" (slips: List<Bool>) with scenarios {
+test "any number of miscopied lines are reported in one run" (slips: List<Bool>) with scenarios {
   if not slips.has(true) { return }
   var typed = "", expected = List<Text>()
   for index, is_slip in slips {
@@ -584,7 +584,7 @@ test "a changed file that was moved twice is given both its names" with scenario
   })
 }
 
-test "so is a suspect, or a file that can't be read" with scenarios {
+test "a moved file that's a suspect or can't be read is given both its names" with scenarios {
   with_twelve_deeds(() => {
     move_file("101.txt", "a\tb")
     move_file("102.txt", "c")
@@ -651,7 +651,7 @@ test "two folders can swap names, and a new list is then advised with the ledger
   })
 }
 
-test "a file that's back under its own name hasn't moved" with scenarios {
+test "a file that's back under its own name isn't counted as moved" with scenarios {
   with_twelve_deeds(() => {
     write_file("ledger.txt", each("", "moved 104.txt -> a\nmoved a -> 104.txt"))
     write_file(deed(104), "oops")
@@ -660,7 +660,7 @@ test "a file that's back under its own name hasn't moved" with scenarios {
   })
 }
 
-test "nor has one that's lost during the check" with scenarios {
+test "a moved file that's lost during the check isn't counted as moved" with scenarios {
   with_twelve_deeds(() => {
     move_file("107.txt", "seven")
     write_file("ledger.txt", "moved 107.txt -> seven")
@@ -669,7 +669,7 @@ test "nor has one that's lost during the check" with scenarios {
   })
 }
 
-test "if the traced names differ, the report counts those and has no last line" with scenarios {
+test "a report that the traced names differ counts those, and has no ledger line" with scenarios {
   with_twelve_deeds(() => {
     write_file("ledger.txt", "added 101.txt")
     expect run_command(check_with_ledger) == verdict(3, [
@@ -921,7 +921,7 @@ test "no ledger hides damage, or makes one file do for two" (steps: List<(Step, 
   })
 }
 
-test "nor does one that leads a lost file to its twin" with scenarios {
+test "a ledger that leads a lost file to its twin doesn't hide the loss" with scenarios {
   on_machine(() => {
     for name in ["a", "b"] { write_file("deeds/{name}", "deed") }
     save_page()
@@ -1023,7 +1023,7 @@ test "any name that a file can have can be ignored" with scenarios {
   })
 }
 
-test "any other is refused" with scenarios {
+test "--ignore refuses a name that no file can have" with scenarios {
   with_boxes(() => {
     add_clutter(["box/Thumbs.db"])
     command = each("list deeds", "record deeds", "check deeds page.txt")
@@ -1117,7 +1117,7 @@ test "a file that the ledger leaves under an ignored name isn't blamed" with sce
   })
 }
 
-test "the first recorded name is given, whether it was ignored or came to be" with scenarios {
+test "a refusal names the first recorded file that was ignored or came to be" with scenarios {
   with_boxes(() => {
     (clutter, first) = each(("box2/Thumbs.db", "box10/3.txt"), ("box1/Thumbs.db", "box1/Thumbs.db"))
     write_file("deeds/{clutter}", "t")
@@ -1352,21 +1352,25 @@ test "whenever a change comes, a list has names that the archive had together" w
   expect_true_list(each("", "--ignore Thumbs.db"), [(each(1..=50), change)])
 }
 
-test "so it does after any number of changes" (changes: List<(Gap, Change)>) with scenarios {
+test "after any number of changes, a list has names that the archive had together" (
+  changes: List<(Gap, Change)>,
+) with scenarios {
   expect_true_list("", changes)
 }
 
-test "and while a file keeps moving to and fro" with scenarios {
+test "a file that keeps moving to and fro isn't left off a list" with scenarios {
   (there, back) = (each(1..=25), each(1..=25))
   round: List<(Gap, Change)> = [(there, :move_deed(:box1)), (back, :move_deed(:box2))]
   expect_true_list("", List.filled(5, round).join([]))
 }
 
-test "with --ignore, three changes can't hide a file" (changes: [(Gap, Change); 3]) with scenarios {
+test "with --ignore, three changes can't hide a file from a list" (changes: [(Gap, Change); 3])
+    with scenarios {
   expect_true_list("--ignore Thumbs.db", changes)
 }
 
-test "nor can a folder that's renamed just before each walk enters it" with scenarios {
+test "with --ignore, a folder that's renamed ahead of each walk isn't left off a list"
+    with scenarios {
   names: List<Part> = [:box2, :attic]
   (first, later) = (each(1..=25), each(1..=25))
   changes: List<(Gap, Change)> = List.filled_by(8, index => {
@@ -1516,7 +1520,7 @@ test "record warns that a linked folder isn't covered" with scenarios {
 type LinkName = plain | odd | ignored
 type Link { folder: Part?, name: LinkName, is_dangling: Bool }
 
-test "the warning counts each link that isn't ignored, and gives the first in the list" (
+test "the warning of links counts those that aren't ignored, and gives the first listed" (
   links: List<Link>,
 ) with scenarios {
   with_boxes(() => {

@@ -67,7 +67,7 @@ test "a sealed page that this program wouldn't print is refused" {
   expect read(sealed(body)) fails Flaw.unknown_format
 }
 
-test "so is one with too few sums or too many" {
+test "a sealed page with too few sums or too many is refused" {
   body = sample(100, 2, 1).body()
   for kept in 1..body.size { expect read(sealed(body[..kept])) fails Flaw.unknown_format }
   expect read(sealed(body + ["0123456789"])) fails Flaw.unknown_format

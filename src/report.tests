@@ -11,7 +11,7 @@ fn report_of(verdict: Verdict, last: Reading, added: [Name]) -> List<Text> {
   findings(recorded, found, names, readings, added, none).lines().map(line => copy line)
 }
 
-test "a conclusive report, with a name that tries to add a line" {
+test "a conclusive report has a line for each file, even if a name tries to add one" {
   expect report_of(:conclusive, :digest(0), [concat(["a\nchanged 2 deed 1"])]) == [
     "CHANGED: 3 of 1,200 files, and 1 added",
     "changed 1 deed 0",

@@ -23,7 +23,7 @@ test "a list reads back, whatever bytes its names have" (names: List<Name>) {
   expect read(print(names)) == names
 }
 
-test "so do names that look like escapes, or have spaces at their ends" {
+test "names that look like escapes, or have spaces at their ends, read back" {
   names = names_of([`\x41`, " a ", "b\r"])
   expect read(print(names)) == names
 }
@@ -37,7 +37,7 @@ test "a name that's all spaces isn't a blank line" {
   expect read("1  \n\n2   \r\n") == names_of([" ", "  "])
 }
 
-test "nor is a line with any other kind of space" {
+test "only spaces, tabs and carriage returns make a line blank" {
   expect read(each("\u{b}", "\u{c}", "\u{a0}", "\u{200b}") + "\n1 a\n") is none
 }
 

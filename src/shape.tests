@@ -3,13 +3,13 @@ fn order_degree_groups(files: FileCount, tolerance: Tolerance) -> (Int, Int, Int
   (shape.order, shape.degree, shape.groups())
 }
 
-test "a million files" {
+test "the smallest designs for a million files are the known ones" {
   expect order_degree_groups(1_000_000, 2) == (11, 5, 117)
   expect order_degree_groups(1_000_000, 3) == (16, 4, 208)
   expect order_degree_groups(1_000_000, 5) == (23, 4, 464)
 }
 
-test "one file more than a field has polynomials for" {
+test "one file more than a field has polynomials for takes another design" {
   expect order_degree_groups(1 << 20, 3) == (16, 4, 208)
   expect order_degree_groups((1 << 20) + 1, 3) == (17, 4, 217)
 }

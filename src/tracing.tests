@@ -127,7 +127,7 @@ test "tracing agrees with taking each name through every entry" (seed: u32) {
   }
 }
 
-test "so does following" (seed: u32) {
+test "following agrees with taking each name through every move" (seed: u32) {
   var rng = random.new(seed)
   for _ in 0..50 {
     (entries, recorded) = draw_case(edit rng)
