@@ -1,17 +1,13 @@
 #!/usr/bin/env python3
 """Lists 200,000 files on a real disk, while another thread keeps changing the archive."""
 import os
-import subprocess
 import threading
 from pathlib import Path
 
+from program import run
+
 YEARS, FILES_IN_YEAR, RUNS = range(1910, 1915), 40_000, 10
 CHANGED = (2, "", "onepage: the archive changed while it was being listed\n")
-
-
-def run(*arguments):
-    done = subprocess.run([os.environ["PROGRAM"], *arguments], capture_output=True, text=True)
-    return done.returncode, done.stdout, done.stderr
 
 
 def lists_while_moving(here, there, *options):

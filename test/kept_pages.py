@@ -5,10 +5,10 @@ People have pages like these on paper. If this fails, mend the program: never pr
 and never change the archive that `entries` describes.
 """
 import os
-import subprocess
 from pathlib import Path
 
 import model
+from program import expect, run
 
 PAGES = Path(__file__).parent / "pages"
 
@@ -58,27 +58,24 @@ def create(folder, archive):
             os.mkfifo(path)
 
 
-def run(exit_code, *arguments):
-    done = subprocess.run([os.environ["PROGRAM"], *arguments], capture_output=True, text=True)
-    assert done.returncode == exit_code, done
-    return done.stdout.splitlines()
-
-
 assert sorted(path.stem for path in PAGES.iterdir()) == sorted(KEPT)
 for label, (files, tolerance, order, degree) in KEPT.items():
     page, archive = PAGES / f"{label}.txt", entries(files)
     create(label, archive)
     kept = page.read_text().splitlines()
     assert kept == model.page(archive, "2027-01-07", tolerance, order, degree), label
-    assert run(0, "check", label, page) == [f"INTACT: no change in {files:,} files"]
+    assert expect(0, "check", label, page) == f"INTACT: no change in {files:,} files\n"
 
-    fresh = run(0, "record", label, "--tolerance", str(tolerance))
+    exit_code, printed, warnings = run("record", label, "--tolerance", str(tolerance))
+    assert exit_code == 0, warnings
+    fresh = printed.splitlines()
     assert fresh == model.page(archive, fresh[0].split()[5], tolerance, order, degree), label
 
     # The old page still names as many changes as it promised.
     changed = sorted(deed(number * (files - 8) // tolerance) for number in range(tolerance))
     create(label, {name: b"fforged" for name in changed})
     names = sorted(archive)
-    assert run(1, "check", label, page) == [f"CHANGED: {tolerance} of {files:,} files"] + [
+    report = expect(1, "check", label, page).splitlines()
+    assert report == [f"CHANGED: {tolerance} of {files:,} files"] + [
         f"changed {names.index(name) + 1} {name.decode()}" for name in changed
     ]

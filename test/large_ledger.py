@@ -1,17 +1,11 @@
 #!/usr/bin/env python3
 """Checks a million files through a ledger of 100,000 entries, half of which cover every file."""
 import os
-import subprocess
 from pathlib import Path
 
+from program import expect
+
 BOXES, FILES_IN_BOX, LOOSE_IN_BOX, RENAMES = 1000, 1000, 49, 49_999
-
-
-def run(exit_code, *arguments, message=b""):
-    # Taking each file through each entry that covers it would take hours.
-    done = subprocess.run([os.environ["PROGRAM"], *arguments], capture_output=True, timeout=300)
-    assert (done.returncode, done.stderr) == (exit_code, message), (done.returncode, done.stderr[:999])
-    return done.stdout.decode()
 
 
 def move(old, new):
@@ -27,8 +21,8 @@ for box in range(BOXES):
     for file in range(1, FILES_IN_BOX):
         os.link(first, f"archive/top0/box{box:03}/{file:03}")
 
-Path("page").write_text(run(0, "record", "archive"))
-listed = run(0, "list", "archive")
+Path("page").write_text(expect(0, "record", "archive"))
+listed = expect(0, "list", "archive")
 Path("list").write_text(listed)
 
 ledger = []
@@ -44,8 +38,8 @@ ledger.append("added Thumbs.db\n")
 assert len(ledger) == 100_000
 Path("ledger").write_text("".join(ledger))
 
-assert run(0, "list", "archive", "--ledger", "ledger") == listed
-assert run(0, "check", "archive", "page", "--ledger", "ledger").splitlines() == [
+assert expect(0, "list", "archive", "--ledger", "ledger") == listed
+assert expect(0, "check", "archive", "page", "--ledger", "ledger").splitlines() == [
     "INTACT: no change in 1,000,000 files",
     "ledger: 1,000,000 moved, 1 added",
 ]
@@ -55,7 +49,8 @@ top = f"top{RENAMES}"
 os.remove(f"archive/{top}/case1/999")
 os.remove(f"archive/{top}/loose/7-3")
 Path(f"archive/{top}/loose/7-3").write_text("damaged\n")
-assert run(1, "check", "archive", "page", "--list", "list", "--ledger", "ledger").splitlines() == [
+check = ["check", "archive", "page", "--list", "list", "--ledger", "ledger"]
+assert expect(1, *check).splitlines() == [
     "CHANGED: 2 of 1,000,000 files",
     f"changed 3008 top0/box003/007 -> {top}/loose/7-3",
     "missing 1000000 top0/box999/999",
@@ -64,6 +59,5 @@ assert run(1, "check", "archive", "page", "--list", "list", "--ledger", "ledger"
 
 # With the top folder's last name ignored, each file is followed there, and no entry covers any.
 idle = "".join(f"onepage: ledger line {line} covers no file\n" for line in range(1, len(ledger)))
-refusal = f"{idle}onepage: --ignore covers the recorded file top0/box000/000\n".encode()
-check = ["check", "archive", "page", "--list", "list", "--ledger", "ledger"]
-assert run(2, *check, "--ignore", top, message=refusal) == ""
+refusal = f"{idle}onepage: --ignore covers the recorded file top0/box000/000\n"
+assert expect(2, *check, "--ignore", top, message=refusal) == ""
