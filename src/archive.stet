@@ -4,6 +4,7 @@ import file_details
 import io
 import sha256
 import system { FileTime, FsError }
+import ./name { Name }
 import ./sums { Sum, sum_bits }
 import ./survey { Moves, place_of }
 import ./walk { Walk }
@@ -12,9 +13,6 @@ const buffer_size = 128 * 1024
 const max_batch_size = 128
 const batches_per_core = 64
 const max_rewalks = 3
-
-// A file's path below the archive's folder. It needn't be UTF-8.
-pub type Name = List<u8>
 
 // Names without a slash. A file or folder that has one as its own is passed over, at any depth.
 pub type Ignored = Set<List<u8>>

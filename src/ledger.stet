@@ -2,8 +2,8 @@
 //
 //   moved 1950/box3 -> 1950/box03
 //   added 1950/Thumbs.db
-import ./archive { Name }
-import ./roster
+import ./list
+import ./name { Name, unescape }
 
 const arrow = " -> "
 
@@ -20,7 +20,7 @@ pub fn read(input: [u8]) -> List<Entry> fails Malformed {
   var entries = List<Entry>(), malformed = List<Int>()
   for index, typed in input.split('\n').list() {
     line = typed.strip_suffix("\r") else typed
-    if roster.is_blank(line) or line.starts_with("#") { continue }
+    if list.is_blank(line) or line.starts_with("#") { continue }
     if parse_action(line) is some(action) {
       entries.push(Entry { line: index + 1, action })
     } else {
@@ -43,7 +43,7 @@ fn parse_action(line: [u8]) -> Action? {
 }
 
 fn parse_name(spelled: [u8]) -> Name? {
-  unescaped = try roster.unescape(spelled)
+  unescaped = try unescape(spelled)
   name = unescaped.strip_suffix("/") else unescaped[..]
   if name.split('/').any(part => part is "" | "." | "..") { none } else { name }
 }

@@ -1,3 +1,5 @@
+import ./name { escape }
+
 fn moved(line: Int, from: [u8], to: [u8]) -> Entry { Entry { line, action: :moved(from, to) } }
 
 fn added(line: Int, name: [u8]) -> Entry { Entry { line, action: :added(name) } }
@@ -25,7 +27,7 @@ test "spaces, dots and other marks are part of a name" {
 
 test "a name can be copied from a list" (bytes: List<u8>) {
   name = concat(["a", bytes.replace("/", "/a"), "z"])
-  expect read("added {roster.escape(name)}\n") == [added(1, name)]
+  expect read("added {escape(name)}\n") == [added(1, name)]
 }
 
 test "a line that isn't blank, a comment or an entry is malformed" {

@@ -5,14 +5,15 @@ import io
 import system
 import tasks
 import time
-import ./archive { Ignored, Listing, Name, Reading }
+import ./archive { Ignored, Listing, Reading }
 import ./design { Design }
 import ./diagnosis
 import ./ledger
 import ./lines
+import ./list
+import ./name { Name, escape }
 import ./page { Page }
 import ./report
-import ./roster
 import ./shape { Tolerance }
 import ./sums
 import ./survey { Clash, Moves, Survey }
@@ -116,11 +117,10 @@ fn main() -> u8 {
       archive.Changed(_) => warn("the archive changed while it was being listed")
       ledger.Malformed(malformed) => warn_of_lines(malformed.lines, "is malformed")
       Clash(clash) => warn(
-        "{roster.escape(clash.first)} and {roster.escape(clash.second)} both trace to"
-          + " {roster.escape(clash.origin)}"
+        "{escape(clash.first)} and {escape(clash.second)} both trace to" + " {escape(clash.origin)}"
       )
       FalseEntry(entry) => warn_of_lines([entry.line], "covers a recorded file")
-      IgnoredFile(file) => warn("--ignore covers the recorded file {roster.escape(file.name)}")
+      IgnoredFile(file) => warn("--ignore covers the recorded file {escape(file.name)}")
     }
 
     Outcome.couldnt_run
@@ -202,7 +202,7 @@ fn run(command: Command) -> Outcome {
     page.read returned used
       and (any open_archive(_, _, _) returned opened { not used.has_names(opened.1.names) })
       and every io.read(_, _) returned typed {
-        not (roster.read(typed) is some(names) and used.has_names(names))
+        not (list.read(typed) is some(names) and used.has_names(names))
       }
   }
 
@@ -385,10 +385,10 @@ fn run(command: Command) -> Outcome {
 
   // `list` prints the archive's names.
   claim if succeeds and command is :list(_, _) {
-    result.exit_code == 0 and any roster.print(_) returned text { io.printed() == text.bytes }
+    result.exit_code == 0 and any list.print(_) returned text { io.printed() == text.bytes }
   }
 
-  claim before roster.print(names) {
+  claim before list.print(names) {
     any open_archive(_, _, _) returned opened { names == opened.1.names }
   }
 
@@ -411,7 +411,7 @@ fn run(command: Command) -> Outcome {
   match command {
     :record(folder, options) =>
       record(io.Folder.open_to_read(folder.path()), options.tolerance, ignored)
-    :list(folder, options) => list(folder.path(), options.ledger?.path(), ignored)
+    :list(folder, options) => print_list(folder.path(), options.ledger?.path(), ignored)
     :check(folder, page_file, options) => {
       typed = io.reader_or_stdin(page_file.path()).read_all()
       recorded = page.read(typed) catch e {
@@ -439,7 +439,7 @@ spec fn are_names_different() -> Bool { open_archive returned _ and not are_name
 spec fn is_list_good() -> Bool {
   any page.read(_) returned recorded {
     any io.read(_, _) returned typed {
-      roster.read(typed) is some(names) and recorded.has_names(names)
+      list.read(typed) is some(names) and recorded.has_names(names)
     }
   }
 }
@@ -472,7 +472,7 @@ fn record(folder: io.Folder, tolerance: Tolerance, ignored: Ignored) -> Outcome 
   digests = readings.filter_map(reading => reading.digest_or_none())
   if digests.size != names.size {
     for file, reading in readings {
-      if reading is :unread(reason) { warn("can't read {roster.escape(names[file])}: {reason}") }
+      if reading is :unread(reason) { warn("can't read {escape(names[file])}: {reason}") }
     }
 
     return :couldnt_run
@@ -489,9 +489,9 @@ fn record(folder: io.Folder, tolerance: Tolerance, ignored: Ignored) -> Outcome 
   :success
 }
 
-fn list(archive_path: Path, ledger_file: Path?, ignored: Ignored) -> Outcome {
+fn print_list(archive_path: Path, ledger_file: Path?, ignored: Ignored) -> Outcome {
   (_, surveyed) = open_archive(archive_path, ledger_file, ignored)
-  io.write_stdout(roster.print(surveyed.names))
+  io.write_stdout(list.print(surveyed.names))
   :success
 }
 
@@ -578,7 +578,7 @@ fn read_ledger(path: Path) -> List<ledger.Entry> {
 
 // Returns the list's names, if they're the page's.
 fn vouched_names(recorded: Page, typed: [u8]) -> List<Name>? {
-  listed = try roster.read(typed)
+  listed = try list.read(typed)
   if recorded.is_for(listed) { listed } else { none }
 }
 
@@ -667,7 +667,7 @@ fn warn_of_links(count: Size, first: Name) {
 
   warn(
     "symbolic links aren't followed, so what's beyond them isn't covered"
-      + " ({count.with_commas()} found; the first is {roster.escape(first)})"
+      + " ({count.with_commas()} found; the first is {escape(first)})"
   )
 }
 

@@ -12,11 +12,10 @@ part page_format, proofs/page
 import codec
 import sha256
 import time
-import ./archive { Name }
 import ./design { Design }
 import ./lines
+import ./name { Name, fingerprint }
 import ./proofs/words { is_tidy, is_word }
-import ./roster
 import ./shape { FileCount, Shape, Tolerance }
 import ./sums { Sum, sum_bits }
 
@@ -50,7 +49,7 @@ pub fn Page.new(
   smallest = shape.smallest(names.size, tolerance)
   Page {
     recorded_on,
-    names: roster.fingerprint(names),
+    names: fingerprint(names),
     shape: smallest,
     sums: sums.of_design(Design.new(smallest), digests),
   }
@@ -60,11 +59,11 @@ pub fn Page.new(
 pub fn Page.is_for(self, names: [Name]) -> Bool {
   claim result == @has_names(names)
 
-  names.size == @shape.files and roster.fingerprint(names) == @names
+  names.size == @shape.files and fingerprint(names) == @names
 }
 
 pub spec fn Page.has_names(self, names: [Name]) -> Bool {
-  names.size == @shape.files and roster.fingerprint(names) == @names
+  names.size == @shape.files and fingerprint(names) == @names
 }
 
 // Whether each sum is the total of these digests, over its group in the page's design.

@@ -1,9 +1,9 @@
 // What a user can rely on, from the digests that `record` read to the diagnosis that `check` makes
 // from the printed page. This is here to be proved, and the command doesn't call it.
 import time
-import ./archive { Name }
 import ./design { Design }
 import ./diagnosis { Diagnosis }
+import ./name { Name }
 import ./page { Page }
 import ./shape { Tolerance }
 import ./sums { Sum }

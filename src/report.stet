@@ -1,9 +1,10 @@
 // The wording of what a check finds.
-import ./archive { Name, Reading }
+import ./archive { Reading }
 import ./diagnosis { Diagnosis, Verdict }
 import ./lines
+import ./list
+import ./name { Name, escape }
 import ./page { Flaw, Page }
-import ./roster
 import ./survey { Moves }
 
 // How a report begins.
@@ -27,9 +28,9 @@ spec fn label(verdict: Verdict, reading: Reading) -> [u8] {
 
 // A suspect's number and recorded name, and then any other name that it was found under.
 spec fn naming(file: Size, name: Name, reading: Reading, moves: Moves?) -> [u8] {
-  roster.entry(file, name).bytes + match survey.place_of(moves, name) {
+  list.entry(file, name).bytes + match survey.place_of(moves, name) {
     some(place) if place != name and reading is not :unread(:missing) =>
-      " -> ".bytes + roster.escape(place)
+      " -> ".bytes + escape(place)
     else => []
   }
 }
@@ -60,7 +61,7 @@ pub fn findings(
   }
 
   claim every at, name in added {
-    rows[1 + found.suspects.size + at] == "added ".bytes + roster.escape(name)
+    rows[1 + found.suspects.size + at] == "added ".bytes + escape(name)
   }
 
   claim moves is none or rows[rows.size - 2].starts_with("ledger: ")
@@ -97,10 +98,10 @@ pub fn findings(
 
     invariant so_far.size == found.suspects.size + at + 2
     invariant every done in 0..at {
-      so_far[1 + found.suspects.size + done] == "added ".bytes + roster.escape(added[done])
+      so_far[1 + found.suspects.size + done] == "added ".bytes + escape(added[done])
     }
 
-    add_line(edit report, "added {roster.escape(name)}")
+    add_line(edit report, "added {escape(name)}")
   }
 
   if moves is some(known) {
@@ -119,12 +120,8 @@ fn new_name(moves: Moves?, name: Name, reading: Reading) -> [u8]? {
 fn entry_of(file: Size, name: Name, reading: Reading, moves: Moves?) -> Text {
   claim result == naming(file, name, reading, moves) and not result.has('\n')
 
-  entry = roster.entry(file, name)
-  if new_name(moves, name, reading) is some(place) {
-    "{entry} -> {roster.escape(place)}"
-  } else {
-    entry
-  }
+  entry = list.entry(file, name)
+  if new_name(moves, name, reading) is some(place) { "{entry} -> {escape(place)}" } else { entry }
 }
 
 // `moves` stays optional, since wrapping it for `new_name` would copy it all for each file.

@@ -1,7 +1,7 @@
 // The names that an archive's files go by, and where each of those files is now.
-import ./archive { Name }
 import ./ledger { Entry }
-import ./roster
+import ./list
+import ./name { Name }
 import ./tracing
 
 // With a ledger, these are the traced names. They're in byte order.
@@ -126,7 +126,7 @@ pub proof fn no_place_is_shared(moves: Moves, name: Name, other: Name) {
 pub fn Survey.additions(self, listed: [Name]) -> List<Name> {
   claim @are_additions(listed, result)
 
-  unlisted = roster.additions(listed, @names)
+  unlisted = list.additions(listed, @names)
   moves = @moves else return unlisted
   places = unlisted.map(name => copy moves.present[moves.sources[name]])
   prove places == unlisted.map(name => moves.source_of(name))

@@ -1,7 +1,7 @@
 // Takes names through a ledger's entries. The names hang in a tree, so that an entry moves a whole
 // branch at once, however many files it covers. Nothing recurses, since a ledger sets the depth.
-import ./archive { Name }
 import ./ledger { Entry }
+import ./name { Name }
 
 pub data Trace {
   origins: List<Name?>,   // what each file was first called, or none if it's set aside

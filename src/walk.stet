@@ -7,7 +7,8 @@ import file_details
 import io
 import system { FileKind, FileTime }
 import unix { FileInfo }
-import ./archive { Changed, Ignored, Name }
+import ./archive { Changed, Ignored }
+import ./name { Name }
 
 const folders_per_batch = 1024
 const levels_per_tree = 32
