@@ -5,19 +5,20 @@ import io
 import system
 import tasks
 import time
-import ./archive { Ignored, Listing, Reading }
+import ./contents { Reading }
 import ./design { Design }
 import ./diagnosis
 import ./ledger
 import ./lines
 import ./list
-import ./name { Name, escape }
+import ./name { Ignored, Name, escape }
 import ./page { Page }
 import ./report
 import ./shape { Tolerance }
 import ./sums
 import ./survey { Clash, Moves, Survey }
 import ./tracing
+import ./walk { Files }
 
 // Condenses an archive into a page of checksums, from which a few changed files can be named.
 type Command =
@@ -114,7 +115,7 @@ fn main() -> u8 {
   outcome = run_if_safe(command) catch e {
     match e {
       io.Error(problem) => warn(problem.unquoted())
-      archive.Changed(_) => warn("the archive changed while it was being listed")
+      walk.Changed(_) => warn("the archive changed while it was being listed")
       ledger.Malformed(malformed) => warn_of_lines(malformed.lines, "is malformed")
       Clash(clash) => warn(
         "{escape(clash.first)} and {escape(clash.second)} both trace to" + " {escape(clash.origin)}"
@@ -147,7 +148,7 @@ fn run(command: Command) -> Outcome {
 
   // The diagnosis is made from that page's sums, and from what was read for those names.
   claim before report.findings(used, found, names, readings, _, _) {
-    archive.read_all(_, names, _) returned readings
+    contents.read_all(_, names, _) returned readings
       and any Design.new(chosen) returned design {
         chosen == used.shape
           and diagnosis.diagnose(
@@ -160,7 +161,7 @@ fn run(command: Command) -> Outcome {
 
   // Files are read and reported where the ledger that was given leads, if there is one.
   claim before open_archive(_, ledger_file, _) { ledger_file == command.ledger_file() }
-  claim before archive.read_all(_, _, moves) {
+  claim before contents.read_all(_, _, moves) {
     if command is :record(_, _) {
       moves is none
     } else {
@@ -173,18 +174,18 @@ fn run(command: Command) -> Outcome {
   }
 
   // The walk passes over the names that were given, and no others.
-  claim before archive.list_names(_, passed_over) { passed_over == command.ignored() }
+  claim before walk.find_files(_, passed_over) { passed_over == command.ignored() }
 
   // A list's names aren't read or blamed until none of their files has been found to be ignored.
-  claim before archive.read_all(_, names, moves) {
+  claim before contents.read_all(_, names, moves) {
     command is :record(_, _)
       or are_names_the_same()
-      or any archive.first_ignored(listed, known, passed_over) returned none {
+      or any survey.first_ignored(listed, known, passed_over) returned none {
         listed == names and identical(known, moves) and passed_over == command.ignored()
       }
   }
 
-  claim before archive.first_ignored(_, _, _) { are_names_different() and is_list_good() }
+  claim before survey.first_ignored(_, _, _) { are_names_different() and is_list_good() }
 
   // Every other name in the archive is reported as added.
   claim before report.findings(_, _, names, _, added, _) {
@@ -229,17 +230,17 @@ fn run(command: Command) -> Outcome {
     are_names_the_same()
       and has_ledger == (command.ledger_file() is not none)
       and is_ignoring == not command.ignored().is_empty()
-      and any archive.read_all(_, _, _) returned readings { not readings.has(:unread(:missing)) }
+      and any contents.read_all(_, _, _) returned readings { not readings.has(:unread(:missing)) }
   }
 
   // And only if, once the files had been read, it was seen to have the names that it began with.
   claim before advise_new_list(_, _, _) {
-    after archive.read_all(_, _, _) returned _ { archive.still_has returned true }
+    after contents.read_all(_, _, _) returned _ { walk.still_has returned true }
   }
 
-  claim before archive.still_has(_, passed_over, names) {
+  claim before walk.still_has(_, passed_over, names) {
     passed_over == command.ignored()
-      and any archive.list_names(_, _) returned listing { listing.names == names }
+      and any walk.find_files(_, _) returned listing { listing.names == names }
   }
 
   // If the archive has the page's names, the findings are made from those, and not from a list.
@@ -251,8 +252,8 @@ fn run(command: Command) -> Outcome {
 
   // It reads the folder and the page that it was given.
   claim before io.Folder.open_to_read(path) { path == command.folder() }
-  claim before archive.list_names(folder, _) { io.Folder.open_to_read(_) returned folder }
-  claim before archive.read_all(folder, _, _) { io.Folder.open_to_read(_) returned folder }
+  claim before walk.find_files(folder, _) { io.Folder.open_to_read(_) returned folder }
+  claim before contents.read_all(folder, _, _) { io.Folder.open_to_read(_) returned folder }
   claim before page.read(typed) {
     command is :check(_, page_file, _) and any io.reader_or_stdin(path) returned input {
       path == page_file.path() and io.Reader.read_all(input, _) returned typed
@@ -288,14 +289,14 @@ fn run(command: Command) -> Outcome {
 
   // A file that can't be read may be unchanged. So there's no page, and no verdict of INTACT or
   // CHANGED, unless every file was read or is gone.
-  claim every archive.read_all(_, _, _) returned readings {
+  claim every contents.read_all(_, _, _) returned readings {
     if succeeds and result.exit_code <= 1 {
       every reading in readings { reading is :digest(_) | :unread(:missing) }
     }
   }
 
   // No ledger hides damage. For INTACT, a file was read for each recorded name.
-  claim every archive.read_all(_, _, _) returned readings {
+  claim every contents.read_all(_, _, _) returned readings {
     if succeeds and result.exit_code == 0 {
       every reading in readings { reading is :digest(_) }
     }
@@ -317,13 +318,13 @@ fn run(command: Command) -> Outcome {
   // A ledger that's refused stops the command before it reads a file or prints anything. So does a
   // recorded file that's ignored.
   claim if is_ledger_refused() or is_recorded_file_ignored() {
-    archive.read_all never called and io.printed() == []
+    contents.read_all never called and io.printed() == []
   }
 
   // A page that can't be read is reported as such, before the ledger or the archive is looked at.
   claim before read_ledger(_) { command is not :check(_, _, _) or page.read returned _ }
   claim if succeeds { (result.exit_code == 4) == (page.read failed _) }
-  claim before archive.list_names(_, _) { page.read never failed _ }
+  claim before walk.find_files(_, _) { page.read never failed _ }
   claim before io.Folder.open_to_read(_) { command is not :check(_, _, _) or page.read returned _ }
 
   // All the damage that was found is printed.
@@ -355,8 +356,8 @@ fn run(command: Command) -> Outcome {
   }
 
   claim before Page.new(_, _, names, digests) {
-    (any archive.list_names(_, _) returned listing { listing.names == names })
-      and archive.read_all(_, names, _) returned digests.map(Reading.digest)
+    (any walk.find_files(_, _) returned listing { listing.names == names })
+      and contents.read_all(_, names, _) returned digests.map(Reading.digest)
   }
 
   // The page bears the date on which it was made.
@@ -366,19 +367,18 @@ fn run(command: Command) -> Outcome {
 
   // A page comes with a warning if the walk found any links, and nothing else does.
   claim if succeeds and command is :record(_, _) and result.exit_code == 0 {
-    warn_of_links called
-      or any archive.list_names(_, _) returned listing { listing.links.is_empty() }
+    warn_of_links called or any walk.find_files(_, _) returned listing { listing.links.is_empty() }
   }
 
   claim before warn_of_links(count, _) {
     Page.new returned _
-      and any archive.list_names(_, _) returned listing { count == listing.links.size > 0 }
+      and any walk.find_files(_, _) returned listing { count == listing.links.size > 0 }
   }
 
   // It only refuses for an empty archive, or a file that it can't read.
   claim if succeeds and command is :record(_, _) and result.exit_code != 0 {
-    (any archive.list_names(_, _) returned listing { listing.names.is_empty() })
-      or any archive.read_all(_, _, _) returned readings {
+    (any walk.find_files(_, _) returned listing { listing.names.is_empty() })
+      or any contents.read_all(_, _, _) returned readings {
         any reading in readings { reading is :unread(_) }
       }
   }
@@ -395,8 +395,8 @@ fn run(command: Command) -> Outcome {
   // A command fails exactly when input that it needs is refused or can't be read, or its output
   // can't be written.
   claim fails
-    == ((io.Folder.open_to_read failed _ and archive.still_has never called)
-      or archive.list_names failed _
+    == ((io.Folder.open_to_read failed _ and walk.still_has never called)
+      or walk.find_files failed _
       or is_ledger_refused()
       or is_recorded_file_ignored()
       or io.reader_or_stdin failed _
@@ -405,7 +405,7 @@ fn run(command: Command) -> Outcome {
       or io.write_stdout failed _)
 
   // There's one pass over the files' contents.
-  claim archive.read_all.calls.size <= 1
+  claim contents.read_all.calls.size <= 1
 
   ignored = command.ignored()
   match command {
@@ -452,7 +452,7 @@ spec fn is_ledger_refused() -> Bool {
   read_ledger failed _ or Survey.with_ledger failed _ or tracing.first_false_line returned some(_)
 }
 
-spec fn is_recorded_file_ignored() -> Bool { archive.first_ignored returned some(_) }
+spec fn is_recorded_file_ignored() -> Bool { survey.first_ignored returned some(_) }
 
 spec fn has_fault(fault: ListFault) -> Bool {
   match fault {
@@ -462,13 +462,13 @@ spec fn has_fault(fault: ListFault) -> Bool {
 }
 
 fn record(folder: io.Folder, tolerance: Tolerance, ignored: Ignored) -> Outcome {
-  Listing { names, links } = archive.list_names(folder, ignored)
+  Files { names, links } = walk.find_files(folder, ignored)
   if names.is_empty() {
     warn("the archive has no files")
     return :couldnt_run
   }
 
-  readings = archive.read_all(folder, names, none)
+  readings = contents.read_all(folder, names, none)
   digests = readings.filter_map(reading => reading.digest_or_none())
   if digests.size != names.size {
     for file, reading in readings {
@@ -510,11 +510,11 @@ fn check(
   moves = surveyed.moves
   if recorded.is_for(surveyed.names) {
     list_fault = test_list(recorded, list_file)
-    readings = archive.read_all(folder, surveyed.names, moves)
+    readings = contents.read_all(folder, surveyed.names, moves)
     if list_fault is some(fault) {
       // Reading may take hours, and the names may have changed meanwhile.
       if readings.has(:unread(:missing))
-          or not archive.still_has(archive_path, ignored, surveyed.present()) {
+          or not walk.still_has(archive_path, ignored, surveyed.present()) {
         warn_of_list(fault)
       } else {
         advise_new_list(fault, moves is not none, not ignored.is_empty())
@@ -530,10 +530,10 @@ fn check(
         fail FalseEntry { line }
       }
 
-      if archive.first_ignored(listed, moves, ignored) is some(name) { fail IgnoredFile { name } }
+      if survey.first_ignored(listed, moves, ignored) is some(name) { fail IgnoredFile { name } }
 
       added = surveyed.additions(listed)
-      return compare(recorded, listed, archive.read_all(folder, listed, moves), added, moves)
+      return compare(recorded, listed, contents.read_all(folder, listed, moves), added, moves)
     }
 
     warn_of_list(:mismatched)
@@ -546,7 +546,7 @@ fn check(
 fn open_archive(path: Path, ledger_file: Path?, ignored: Ignored) -> (io.Folder, Survey) {
   // The names are those that the walk found, traced through the ledger if there is one.
   claim if succeeds {
-    any archive.list_names(_, _) returned listing {
+    any walk.find_files(_, _) returned listing {
       present = listing.names
       match ledger_file {
         some(file) => any read_ledger(asked) returned entries {
@@ -564,7 +564,7 @@ fn open_archive(path: Path, ledger_file: Path?, ignored: Ignored) -> (io.Folder,
   // The ledger comes first, since the walk may take minutes.
   given = if ledger_file is some(file) { read_ledger(file) } else { none }
   folder = io.Folder.open_to_read(path)
-  present = archive.list_names(folder, ignored).names
+  present = walk.find_files(folder, ignored).names
   entries = given else return (folder, Survey.without_ledger(present))
 
   traced = tracing.trace(entries, present)

@@ -5,6 +5,9 @@ import sha256
 // A file's path below the archive's folder. It needn't be UTF-8.
 pub type Name = List<u8>
 
+// Names without a slash. A file or folder that has one as its own is passed over, at any depth.
+pub type Ignored = Set<List<u8>>
+
 // The page keeps this in place of the names.
 pub fn fingerprint(names: [Name]) -> u64 {
   spec message = names.flat_map(with_size)

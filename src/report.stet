@@ -1,5 +1,5 @@
 // The wording of what a check finds.
-import ./archive { Reading }
+import ./contents { Reading }
 import ./diagnosis { Diagnosis, Verdict }
 import ./lines
 import ./list

@@ -1,7 +1,7 @@
 // The names that an archive's files go by, and where each of those files is now.
 import ./ledger { Entry }
 import ./list
-import ./name { Name }
+import ./name { Ignored, Name }
 import ./tracing
 
 // With a ledger, these are the traced names. They're in byte order.
@@ -103,8 +103,38 @@ pub fn place_of(moves: Moves?, name: Name) -> [u8]? {
   known.present[try known.sources.get(name)]
 }
 
+// Returns the first recorded name whose file would have to be looked for among what's ignored. If
+// no file traces to it, that may be under its own name or where the ledger leaves it.
+pub fn first_ignored(recorded: [Name], moves: Moves?, ignored: Ignored) -> Name? {
+  claim (ignored.is_empty() and result is none) or any last_places(known, listed) returned left {
+    identical(known, moves)
+      and listed == recorded
+      and (result is none) == every name in recorded {
+        is_in_sight(place_of(moves, name) else name[..], ignored)
+          and if left.get(name) is some(place) { is_in_sight(place, ignored) }
+      }
+  }
+
+  if ignored.is_empty() { return none }
+  left = last_places(moves, recorded)
+  recorded.first_where(name => {
+    is_covered(place_of(moves, name) else name[..], ignored)
+      or (left.get(name) is some(place) and is_covered(place, ignored))
+  })
+}
+
+spec fn is_in_sight(place: [u8], ignored: Ignored) -> Bool {
+  every part in place.parts('/') { not ignored.has(part) }
+}
+
+fn is_covered(place: [u8], ignored: Ignored) -> Bool {
+  claim result == not is_in_sight(place, ignored)
+
+  place.split('/').any(part => ignored.has(part))
+}
+
 // For each recorded name that no file traces to, where the ledger finally leaves it.
-pub fn last_places(moves: Moves?, recorded: [Name]) -> Map<Name, Name> {
+fn last_places(moves: Moves?, recorded: [Name]) -> Map<Name, Name> {
   var places = Map<Name, Name>()
   known = moves else return places
   untraced = recorded.filter(name => not known.sources.has(name))

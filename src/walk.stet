@@ -1,4 +1,4 @@
-// One pass over an archive's folders, which finds the files' names.
+// Finds the names of an archive's files, by walking its folders until they're seen to be still.
 //
 // This doesn't use `file_trees`, which says nothing of a folder that goes away, and gives up on a
 // deep tree if clutter appears in it.
@@ -7,13 +7,67 @@ import file_details
 import io
 import system { FileKind, FileTime }
 import unix { FileInfo }
-import ./archive { Changed, Ignored }
-import ./name { Name }
+import ./name { Ignored, Name }
 
+const max_rewalks = 3
 const folders_per_batch = 1024
 const levels_per_tree = 32
 
-pub data Walk {
+// The archive's names didn't stay still while they were being listed.
+pub data Changed {}
+
+pub data Files {
+  names: List<Name>,  // in byte order, so a file's index is its place here
+  links: List<Name>,  // those that are symbolic links, in no order
+}
+
+// Lists everything but the folders and what's ignored.
+pub fn find_files(folder: io.Folder, ignored: Ignored) -> Files {
+  claim if succeeds {
+    result.names.is_sorted() and confirm(_, ignored, result.names, _) returned _
+  }
+
+  claim before Walk.new(top, passed_over, _) { top == folder and passed_over == ignored }
+
+  var first = Walk.new(folder, ignored, none)
+  first.names.sort()
+  confirm(folder, ignored, first.names, first.times)
+  Files { names: take first.names, links: take first.links }
+}
+
+// Whether the archive can be listed now, and has just these names, which are in byte order. It's
+// opened afresh, since its path may have come to lead elsewhere.
+pub fn still_has(path: Path, ignored: Ignored, names: [Name]) -> Bool {
+  claim result == (confirm(_, ignored, names, _) returned _)
+  claim before confirm(folder, _, _, _) { io.Folder.open_to_read(path) returned folder }
+
+  confirm(io.Folder.open_to_read(path), ignored, names, []) catch _ { return false }
+  true
+}
+
+// A walk misses a file that moves to a folder that it has already read. So this walks again, and
+// fails unless it finds the same names. A file that keeps moving could dodge both walks, so it goes
+// on until the folders' times show that none has changed since the walk before.
+fn confirm(folder: io.Folder, ignored: Ignored, names: [Name], take known_times: List<FileTime>) {
+  claim if succeeds {
+    any Walk.new(_, _, expected) returned again {
+      expected == names and again.file_count == names.size
+    }
+  }
+
+  var times = known_times
+  for _ in 0..max_rewalks {
+    again = Walk.new(folder, ignored, names)
+    if again.file_count != names.size { fail Changed {} }
+    if again.times == times { return }
+    times = again.times
+  }
+
+  // Clutter changes a folder's time too, and may keep coming for good.
+  if ignored.is_empty() { fail Changed {} }
+}
+
+data Walk {
   file_count: Int = 0,
   names: List<Name> = [],      // the files', in no order, unless they were expected
   links: List<Name> = [],      // the symbolic links among those names
@@ -23,7 +77,7 @@ pub data Walk {
 
 // Given the names to expect, in byte order, a walk fails at any other. It then keeps none, so that
 // walking again takes little memory.
-pub fn Walk.new(top: io.Folder, ignored: Ignored, expected: [Name]?) -> Walk {
+fn Walk.new(top: io.Folder, ignored: Ignored, expected: [Name]?) -> Walk {
   read_tree(top, [], ignored, expected)
 }
 

@@ -1,21 +1,16 @@
-// Finds an archive's files, and reads each one once to get its digest.
+// Reads each of an archive's files once, to get its digest.
 import cores
 import file_details
 import io
 import sha256
-import system { FileTime, FsError }
+import system { FsError }
 import ./name { Name }
 import ./sums { Sum, sum_bits }
 import ./survey { Moves, place_of }
-import ./walk { Walk }
 
 const buffer_size = 128 * 1024
 const max_batch_size = 128
 const batches_per_core = 64
-const max_rewalks = 3
-
-// Names without a slash. A file or folder that has one as its own is passed over, at any depth.
-pub type Ignored = Set<List<u8>>
 
 pub type Reading = digest(Sum) | unread(FsError)
 
@@ -27,91 +22,6 @@ pub fn Reading.digest_or_none(self) -> Sum? {
 
 // Whether nothing is known of the file. Unlike one that's gone, it may be unchanged.
 pub fn Reading.is_unreadable(self) -> Bool { self is :unread(reason) and reason is not :missing }
-
-// The archive's names didn't stay still while they were being listed.
-pub data Changed {}
-
-pub data Listing {
-  names: List<Name>,  // in byte order, so a file's index is its place here
-  links: List<Name>,  // those that are symbolic links, in no order
-}
-
-// Lists everything but the folders and what's ignored.
-pub fn list_names(folder: io.Folder, ignored: Ignored) -> Listing {
-  claim if succeeds {
-    result.names.is_sorted() and confirm(_, ignored, result.names, _) returned _
-  }
-
-  claim before Walk.new(top, passed_over, _) { top == folder and passed_over == ignored }
-
-  var first = Walk.new(folder, ignored, none)
-  first.names.sort()
-  confirm(folder, ignored, first.names, first.times)
-  Listing { names: take first.names, links: take first.links }
-}
-
-// Whether the archive can be listed now, and has just these names, which are in byte order. It's
-// opened afresh, since its path may have come to lead elsewhere.
-pub fn still_has(path: Path, ignored: Ignored, names: [Name]) -> Bool {
-  claim result == (confirm(_, ignored, names, _) returned _)
-  claim before confirm(folder, _, _, _) { io.Folder.open_to_read(path) returned folder }
-
-  confirm(io.Folder.open_to_read(path), ignored, names, []) catch _ { return false }
-  true
-}
-
-// A walk misses a file that moves to a folder that it has already read. So this walks again, and
-// fails unless it finds the same names. A file that keeps moving could dodge both walks, so it goes
-// on until the folders' times show that none has changed since the walk before.
-fn confirm(folder: io.Folder, ignored: Ignored, names: [Name], take known_times: List<FileTime>) {
-  claim if succeeds {
-    any Walk.new(_, _, expected) returned again {
-      expected == names and again.file_count == names.size
-    }
-  }
-
-  var times = known_times
-  for _ in 0..max_rewalks {
-    again = Walk.new(folder, ignored, names)
-    if again.file_count != names.size { fail Changed {} }
-    if again.times == times { return }
-    times = again.times
-  }
-
-  // Clutter changes a folder's time too, and may keep coming for good.
-  if ignored.is_empty() { fail Changed {} }
-}
-
-// Returns the first recorded name whose file would have to be looked for among what's ignored. If
-// no file traces to it, that may be under its own name or where the ledger leaves it.
-pub fn first_ignored(recorded: [Name], moves: Moves?, ignored: Ignored) -> Name? {
-  claim (ignored.is_empty() and result is none)
-    or any survey.last_places(known, listed) returned left {
-      identical(known, moves)
-        and listed == recorded
-        and (result is none) == every name in recorded {
-          is_in_sight(place_of(moves, name) else name[..], ignored)
-            and if left.get(name) is some(place) { is_in_sight(place, ignored) }
-        }
-    }
-
-  if ignored.is_empty() { return none }
-  last_places = survey.last_places(moves, recorded)
-  recorded.first_where(name => {
-    is_covered(place_of(moves, name) else name[..], ignored)
-      or (last_places.get(name) is some(place) and is_covered(place, ignored))
-  })
-}
-
-spec fn is_in_sight(place: [u8], ignored: Ignored) -> Bool {
-  every part in place.parts('/') { not ignored.has(part) }
-}
-
-fn is_covered(place: [u8], ignored: Ignored) -> Bool {
-  claim result == not is_in_sight(place, ignored)
-
-  place.split('/').any(part => ignored.has(part))
-}
 
 // Reads the files on all cores. Batches spread the cost of handing out work over many small files,
 // and are smaller where there are few files, so that no core is left with all the large ones.
