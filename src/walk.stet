@@ -9,7 +9,7 @@ import system { FileKind, FileTime }
 import unix { FileInfo }
 import ./name { Ignored, Name }
 
-const max_rewalks = 3
+const max_walks = 4  // This counts the first, which finds the names.
 const folders_per_batch = 1024
 const levels_per_tree = 32
 
@@ -17,22 +17,27 @@ const levels_per_tree = 32
 pub data Changed {}
 
 pub data Files {
-  names: List<Name>,  // in byte order, so a file's index is its place here
-  links: List<Name>,  // those that are symbolic links, in no order
+  names: List<Name> = [],
+  links: List<Name> = [],  // the names that are symbolic links, in no order
 }
 
-// Lists everything but the folders and what's ignored.
+// When each folder had last changed, just before a walk read it.
+type Times = List<FileTime>
+
+// Finds everything but the folders and what's ignored. The names are in byte order, so a file's
+// index is its place among them.
 pub fn find_files(folder: io.Folder, ignored: Ignored) -> Files {
   claim if succeeds {
     result.names.is_sorted() and confirm(_, ignored, result.names, _) returned _
   }
 
-  claim before Walk.new(top, passed_over, _) { top == folder and passed_over == ignored }
+  claim before walk<Files>(top, passed_over, _) { top == folder and passed_over == ignored }
+  claim before walk<Int>(top, passed_over, _) { top == folder and passed_over == ignored }
 
-  var first = Walk.new(folder, ignored, none)
-  first.names.sort()
-  confirm(folder, ignored, first.names, first.times)
-  Files { names: take first.names, links: take first.links }
+  var first = walk(folder, ignored, files => files)
+  first.tally.names.sort()
+  confirm(folder, ignored, first.tally.names, first.times)
+  take first.tally
 }
 
 // Whether the archive can be listed now, and has just these names, which are in byte order. It's
@@ -41,24 +46,25 @@ pub fn still_has(path: Path, ignored: Ignored, names: [Name]) -> Bool {
   claim result == (confirm(_, ignored, names, _) returned _)
   claim before confirm(folder, _, _, _) { io.Folder.open_to_read(path) returned folder }
 
-  confirm(io.Folder.open_to_read(path), ignored, names, []) catch _ { return false }
+  // The times weren't kept when the names were found, so this takes two walks at the least.
+  confirm(io.Folder.open_to_read(path), ignored, names, first_times: none) catch _ { return false }
   true
 }
 
 // A walk misses a file that moves to a folder that it has already read. So this walks again, and
 // fails unless it finds the same names. A file that keeps moving could dodge both walks, so it goes
 // on until the folders' times show that none has changed since the walk before.
-fn confirm(folder: io.Folder, ignored: Ignored, names: [Name], take known_times: List<FileTime>) {
+fn confirm(folder: io.Folder, ignored: Ignored, names: [Name], take first_times: Times?) {
   claim if succeeds {
-    any Walk.new(_, _, expected) returned again {
-      expected == names and again.file_count == names.size
-    }
+    any walk<Int>(_, _, _) returned again { again.tally == names.size }
   }
 
-  var times = known_times
-  for _ in 0..max_rewalks {
-    again = Walk.new(folder, ignored, names)
-    if again.file_count != names.size { fail Changed {} }
+  claim before count_expected(_, expected) { expected == names }
+
+  var times = first_times
+  for _ in 2..=max_walks {
+    again = walk(folder, ignored, files => count_expected(files, names))
+    if again.tally != names.size { fail Changed {} }
     if again.times == times { return }
     times = again.times
   }
@@ -67,59 +73,90 @@ fn confirm(folder: io.Folder, ignored: Ignored, names: [Name], take known_times:
   if ignored.is_empty() { fail Changed {} }
 }
 
-data Walk {
-  file_count: Int = 0,
-  names: List<Name> = [],      // the files', in no order, unless they were expected
-  links: List<Name> = [],      // the symbolic links among those names
-  times: List<FileTime> = [],  // when each folder had last changed, just before it was read
-  pending: List<Name> = [],    // the folders that were met and haven't been read
+// Fails at a file that wasn't expected. The expected names are in byte order.
+fn count_expected(files: Files, expected: [Name]) -> Int {
+  claim if succeeds {
+    result == files.names.size and every name in files.names { expected.has(name) }
+  }
+
+  for name in files.names {
+    if expected.get(expected.partition_point(other => other < name)) != name { fail Changed {} }
+  }
+
+  files.names.size
 }
 
-// Given the names to expect, in byte order, a walk fails at any other. It then keeps none, so that
+// What a walk adds up. The first keeps its files, and the later ones only count theirs, so that
 // walking again takes little memory.
-fn Walk.new(top: io.Folder, ignored: Ignored, expected: [Name]?) -> Walk {
-  read_tree(top, [], ignored, expected)
+trait Tally: Copy + Owned { add(edit self, take more: Self) }
+
+Files is Tally {
+  fn add(edit self, take more: Files) {
+    @names.append(take more.names)
+    @links.append(take more.links)
+  }
+}
+
+Int is Tally {
+  fn add(edit self, take more: Int) { self += more }
+}
+
+// What was found in some of the folders, or in them all.
+data Walk<T> { tally: T, times: Times }
+
+fn Walk.add<T: Tally>(edit self, take more: Walk<T>) {
+  @tally.add(take more.tally)
+  @times.append(take more.times)
+}
+
+// Passes over the folders once, and adds up what `tally` makes of their files.
+fn walk<T: Tally>(
+  top: io.Folder,
+  ignored: Ignored,
+  tally: pure fn(take Files) -> T fails Changed,
+) -> Walk<T> {
+  read_tree(top, [], ignored, tally)
 }
 
 // Reads the folders a level at a time, on all cores. `prefix` is what the names in `top` begin
 // with.
-fn read_tree(top: io.Folder, prefix: [u8], ignored: Ignored, expected: [Name]?) -> Walk {
-  claim before Walk.meet(_, _, _, _, passed_over, _) { passed_over == ignored }
+fn read_tree<T: Tally>(
+  top: io.Folder,
+  prefix: [u8],
+  ignored: Ignored,
+  tally: pure fn(take Files) -> T fails Changed,
+) -> Walk<T> {
+  claim before Entries.meet(_, _, _, _, passed_over) { passed_over == ignored }
 
   // A folder that can't be opened or read isn't taken for an empty one.
   claim if succeeds {
     io.Folder.subfolder never failed _ and FileInfo.read_names never returned :failed(_)
   }
 
-  var whole = read_folder(top, prefix, ignored, expected)
+  var (whole, pending) = read_folder(top, prefix, ignored, tally)
   for _ in 0..levels_per_tree {
-    for batch in whole.take_level().chunks(folders_per_batch) {
+    for batch in take_level(edit pending).chunks(folders_per_batch) {
       parts = cores.map(
         batch,
-        path => read_folder(open(top, path[prefix.size..]), concat([path, "/"]), ignored, expected),
+        path => read_folder(open(top, path[prefix.size..]), concat([path, "/"]), ignored, tally),
       )
-      for part in take parts { whole.add(part) }
+      for (part, subfolders) in take parts {
+        whole.add(part)
+        pending.append(subfolders)
+      }
     }
   }
 
   // A long path is very slow to open, so each deeper folder becomes the top of its own tree.
-  for path in whole.take_level() {
-    whole.add(read_tree(open(top, path[prefix.size..]), concat([path, "/"]), ignored, expected))
+  for path in take_level(edit pending) {
+    whole.add(read_tree(open(top, path[prefix.size..]), concat([path, "/"]), ignored, tally))
   }
 
   whole
 }
 
 // Sorting keeps the times in the same order from one walk to the next.
-fn Walk.take_level(edit self) -> List<Name> { replace(edit @pending, []).sorted() }
-
-fn Walk.add(edit self, take part: Walk) {
-  @file_count += part.file_count
-  @names.append(take part.names)
-  @links.append(take part.links)
-  @times.append(take part.times)
-  @pending.append(take part.pending)
-}
+fn take_level(edit pending: List<Name>) -> List<Name> { replace(edit pending, []).sorted() }
 
 // Opens what was a folder when its parent was read.
 fn open(top: io.Folder, path: [u8]) -> io.Folder {
@@ -129,29 +166,35 @@ fn open(top: io.Folder, path: [u8]) -> io.Folder {
   }
 }
 
-fn read_folder(folder: io.Folder, prefix: [u8], ignored: Ignored, expected: [Name]?) -> Walk {
-  var found = Walk { times: [file_details.metadata_of(folder).changed] }, is_start = true
+// Returns what's directly in a folder, and the folders that are left to read below it.
+fn read_folder<T: Tally>(
+  folder: io.Folder,
+  prefix: [u8],
+  ignored: Ignored,
+  tally: pure fn(take Files) -> T fails Changed,
+) -> (Walk<T>, List<Name>) {
+  var found = Walk { tally: tally(Files {}), times: [file_details.metadata_of(folder).changed] }
+  var subfolders = List<Name>(), is_start = true
   loop {
-    entries = match FileInfo.read_names(folder.handle, is_start) {
-      :ok(batch) => batch
+    batch = match FileInfo.read_names(folder.handle, is_start) {
+      :ok(entries) => entries
       :failed(:missing) => fail Changed {}
       :failed(reason) => fail folder.error("", reason)
     }
 
-    if entries.is_empty() { return found }
-    for entry in entries { found.meet(folder, prefix, entry, ignored, expected) }
+    if batch.is_empty() { return (found, subfolders) }
+    var met = Entries {}
+    for entry in batch { met.meet(folder, prefix, entry, ignored) }
+    found.tally.add(tally(take met.files))
+    subfolders.append(take met.folders)
     is_start = false
   }
 }
 
-fn Walk.meet(
-  edit self,
-  folder: io.Folder,
-  prefix: [u8],
-  entry: unix.Entry,
-  ignored: Ignored,
-  expected: [Name]?,
-) {
+// Some of a folder's entries, by their whole names.
+data Entries { files: Files = Files {}, folders: List<Name> = [] }
+
+fn Entries.meet(edit self, folder: io.Folder, prefix: [u8], entry: unix.Entry, ignored: Ignored) {
   spec path = prefix + entry.name
 
   // Only an ignored name keeps a folder from being entered or a file from being counted.
@@ -160,35 +203,24 @@ fn Walk.meet(
   } else if succeeds {
     any kind_of(_, asked) returned kind {
       asked == entry
-        and @pending == (if kind is :folder { old @pending + [path] } else { old @pending })
-        and @file_count == old @file_count + (if kind is :folder { 0 } else { 1 })
-        and @names
-          == (if kind is :folder or expected is not none {
-            old @names
-          } else {
-            old @names + [path]
-          })
-        and @links
-          == (if kind is :link and expected is none { old @links + [path] } else { old @links })
-        and (kind is :folder or if expected is some(names) { names.has(path) })
+        and @folders == (if kind is :folder { old @folders + [path] } else { old @folders })
+        and @files.names
+          == (if kind is :folder { old @files.names } else { old @files.names + [path] })
+        and @files.links
+          == (if kind is :link { old @files.links + [path] } else { old @files.links })
     }
   }
 
-  // A first walk only stops at an entry if it can't tell its kind.
-  claim if fails and expected is none { kind_of failed _ }
+  // It only stops at an entry if it can't tell its kind.
+  claim if fails { kind_of failed _ }
 
   if ignored.has(entry.name) { return }
   name = concat([prefix, entry.name])
   kind = kind_of(folder, entry)
-  if kind is :folder { return @pending.push(name) }
+  if kind is :folder { return @folders.push(name) }
 
-  @file_count += 1
-  if expected is some(names) {
-    if names.get(names.partition_point(other => other < name)) != name { fail Changed {} }
-  } else {
-    if kind is :link { @links.push(name) }
-    @names.push(name)
-  }
+  if kind is :link { @files.links.push(name) }
+  @files.names.push(name)
 }
 
 // Some disks don't give the kinds with the names.
