@@ -6,7 +6,7 @@ import sha256
 import system { FsError }
 import ./name { Name }
 import ./sums { Sum, sum_bits }
-import ./survey { Moves, place_of }
+import ./survey { Survey }
 
 const buffer_size = 128 * 1024
 const max_batch_size = 128
@@ -25,22 +25,22 @@ pub fn Reading.is_unreadable(self) -> Bool { self is :unread(reason) and reason 
 
 // Reads the files on all cores. Batches spread the cost of handing out work over many small files,
 // and are smaller where there are few files, so that no core is left with all the large ones.
-pub fn read_all(folder: io.Folder, names: [Name], moves: Moves?) -> List<Reading> {
+pub fn read_all(folder: io.Folder, names: [Name], survey: Survey) -> List<Reading> {
   claim if succeeds { result.size == names.size }
-  claim if succeeds { are_read(names, moves, 0, result) }
+  claim if succeeds { are_read(names, survey, 0, result) }
 
   batch_size = (names.size / (cores.count() * batches_per_core)).clamp(1, max_batch_size)
   starts = List.filled_by(names.size.ceil_div(batch_size), batch => batch * batch_size)
   batches = cores.map(
     starts,
-    start => read_batch(folder, names, moves, start, min(start + batch_size, names.size)),
+    start => read_batch(folder, names, survey, start, min(start + batch_size, names.size)),
   )
-  prove every index, batch in batches { are_read(names, moves, starts[index], batch) }
+  prove every index, batch in batches { are_read(names, survey, starts[index], batch) }
 
   var readings = List<Reading>()
   for index, batch in take batches {
     invariant readings.size == min(index * batch_size, names.size)
-      and are_read(names, moves, 0, readings)
+      and are_read(names, survey, 0, readings)
 
     readings.append(batch)
   }
@@ -50,9 +50,9 @@ pub fn read_all(folder: io.Folder, names: [Name], moves: Moves?) -> List<Reading
 
 // Whether each reading is that of its own file, counting from `start`. One with no place is
 // missing.
-spec fn are_read(names: [Name], moves: Moves?, start: Int, readings: [Reading]) -> Bool {
+spec fn are_read(names: [Name], survey: Survey, start: Int, readings: [Reading]) -> Bool {
   every at, reading in readings {
-    names.get(start + at) is some(name) and match place_of(moves, name) {
+    names.get(start + at) is some(name) and match survey.place_of(name) {
       some(place) => any read_one(_, file, asked, _) returned got {
         file == start + at and asked == place and got == reading
       }
@@ -64,17 +64,17 @@ spec fn are_read(names: [Name], moves: Moves?, start: Int, readings: [Reading]) 
 fn read_batch(
   folder: io.Folder,
   names: [Name],
-  moves: Moves?,
+  survey: Survey,
   start: Size,
   end: Size,
 ) -> List<Reading> {
   claim if succeeds {
-    result.size == max(end - start, 0) and are_read(names, moves, start, result)
+    result.size == max(end - start, 0) and are_read(names, survey, start, result)
   }
 
   var buffer = List.filled(buffer_size, u8(0)), readings = List<Reading>()
   for file in start..end {
-    readings.push(match place_of(moves, names[file]) {
+    readings.push(match survey.place_of(names[file]) {
       some(place) => read_one(folder, file, place, edit buffer)
       none => :unread(:missing)
     })

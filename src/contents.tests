@@ -4,9 +4,13 @@ import ./walk { find_files }
 
 with Fs, Disk, FileInfo, FileControl = FakeDisk.new()
 
+fn read_names(folder: io.Folder, names: [Name]) -> List<Reading> {
+  read_all(folder, names, Survey.without_ledger(copy names))
+}
+
 fn readings() -> List<Reading> {
   folder = io.Folder.open_to_read("archive")
-  read_all(folder, find_files(folder, Set()).names, none)
+  read_names(folder, find_files(folder, Set()).names)
 }
 
 // The digests in this file come from Python's hashlib.
@@ -35,7 +39,7 @@ test "batches keep the files in order" {
   folder = io.Folder.open_to_read("archive")
   names = find_files(folder, Set()).names
   var buffer = [u8(0); 3]
-  expect read_all(folder, names, none)
+  expect read_names(folder, names)
     == List.filled_by(names.size, file => read_one(folder, file, names[file], edit buffer))
 }
 
@@ -51,7 +55,7 @@ test "a plain file that won't open isn't taken for a pipe or a device" {
   folder = io.Folder.open_to_read("archive")
   names = find_files(folder, Set()).names
   Disk.open.answer_next(:failed(:not_file))
-  expect read_all(folder, names, none) == [:unread(:not_file)]
+  expect read_names(folder, names) == [:unread(:not_file)]
 }
 
 type Entry = nothing | file | link | pipe
@@ -85,7 +89,7 @@ test "every entry is found, and just those that are gone are missing" (before: T
 
   io.remove_tree("archive/top")
   present = plant(after, "top")
-  for file, reading in read_all(folder, recorded, none) {
+  for file, reading in read_names(folder, recorded) {
     if present.has(recorded[file]) {
       expect reading is :digest(_)
     } else {

@@ -33,11 +33,3 @@ pub fn entry(file: Size, name: Name) -> Text {
 
   "{file + 1} {escape(name)}"
 }
-
-// Returns the names that are present but aren't listed.
-pub fn additions(listed: [Name], present: [Name]) -> List<Name> {
-  claim result == present.filter(name => not listed.has(name))
-
-  known = Set.of(listed)
-  present.filter(name => not known.has(name))
-}

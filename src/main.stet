@@ -16,7 +16,7 @@ import ./page { Page }
 import ./report
 import ./shape { Tolerance }
 import ./sums
-import ./survey { Clash, Moves, Survey }
+import ./survey { Clash, Survey }
 import ./tracing
 import ./walk { Files }
 
@@ -161,31 +161,31 @@ fn run(command: Command) -> Outcome {
 
   // Files are read and reported where the ledger that was given leads, if there is one.
   claim before open_archive(_, ledger_file, _) { ledger_file == command.ledger_file() }
-  claim before contents.read_all(_, _, moves) {
+  claim before contents.read_all(_, _, surveyed) {
     if command is :record(_, _) {
-      moves is none
+      not surveyed.has_ledger()
     } else {
-      any open_archive(_, _, _) returned opened { identical(moves, opened.1.moves) }
+      any open_archive(_, _, _) returned opened { identical(surveyed, opened.1) }
     }
   }
 
-  claim before report.findings(_, _, _, _, _, moves) {
-    any open_archive(_, _, _) returned opened { identical(moves, opened.1.moves) }
+  claim before report.findings(_, _, _, _, _, surveyed) {
+    any open_archive(_, _, _) returned opened { identical(surveyed, opened.1) }
   }
 
   // The walk passes over the names that were given, and no others.
   claim before walk.find_files(_, passed_over) { passed_over == command.ignored() }
 
   // A list's names aren't read or blamed until none of their files has been found to be ignored.
-  claim before contents.read_all(_, names, moves) {
+  claim before contents.read_all(_, names, surveyed) {
     command is :record(_, _)
       or are_names_the_same()
-      or any survey.first_ignored(listed, known, passed_over) returned none {
-        listed == names and identical(known, moves) and passed_over == command.ignored()
+      or any Survey.first_ignored(known, listed, passed_over) returned none {
+        listed == names and identical(known, surveyed) and passed_over == command.ignored()
       }
   }
 
-  claim before survey.first_ignored(_, _, _) { are_names_different() and is_list_good() }
+  claim before Survey.first_ignored(_, _, _) { are_names_different() and is_list_good() }
 
   // Every other name in the archive is reported as added.
   claim before report.findings(_, _, names, _, added, _) {
@@ -201,7 +201,7 @@ fn run(command: Command) -> Outcome {
 
   claim before report.different_names(used, _) {
     page.read returned used
-      and (any open_archive(_, _, _) returned opened { not used.has_names(opened.1.names) })
+      and (any open_archive(_, _, _) returned opened { not used.has_names(opened.1.names()) })
       and every io.read(_, _) returned typed {
         not (list.read(typed) is some(names) and used.has_names(names))
       }
@@ -246,7 +246,7 @@ fn run(command: Command) -> Outcome {
   // If the archive has the page's names, the findings are made from those, and not from a list.
   claim before report.findings(used, _, names, _, _, _) {
     every open_archive(_, _, _) returned opened {
-      not used.has_names(opened.1.names) or names == opened.1.names
+      not used.has_names(opened.1.names()) or names == opened.1.names()
     }
   }
 
@@ -311,8 +311,8 @@ fn run(command: Command) -> Outcome {
     every page.read(_) returned recorded { recorded.has_names(names) }
   }
 
-  claim before report.findings(_, _, _, _, _, moves) {
-    moves is none or are_names_the_same() or tracing.first_false_line returned none
+  claim before report.findings(_, _, _, _, _, surveyed) {
+    not surveyed.has_ledger() or are_names_the_same() or tracing.first_false_line returned none
   }
 
   // A ledger that's refused stops the command before it reads a file or prints anything. So does a
@@ -389,7 +389,7 @@ fn run(command: Command) -> Outcome {
   }
 
   claim before list.print(names) {
-    any open_archive(_, _, _) returned opened { names == opened.1.names }
+    any open_archive(_, _, _) returned opened { names == opened.1.names() }
   }
 
   // A command fails exactly when input that it needs is refused or can't be read, or its output
@@ -430,7 +430,7 @@ fn run(command: Command) -> Outcome {
 
 spec fn are_names_the_same() -> Bool {
   any page.read(_) returned recorded {
-    any open_archive(_, _, _) returned opened { recorded.has_names(opened.1.names) }
+    any open_archive(_, _, _) returned opened { recorded.has_names(opened.1.names()) }
   }
 }
 
@@ -452,7 +452,7 @@ spec fn is_ledger_refused() -> Bool {
   read_ledger failed _ or Survey.with_ledger failed _ or tracing.first_false_line returned some(_)
 }
 
-spec fn is_recorded_file_ignored() -> Bool { survey.first_ignored returned some(_) }
+spec fn is_recorded_file_ignored() -> Bool { Survey.first_ignored returned some(_) }
 
 spec fn has_fault(fault: ListFault) -> Bool {
   match fault {
@@ -462,13 +462,15 @@ spec fn has_fault(fault: ListFault) -> Bool {
 }
 
 fn record(folder: io.Folder, tolerance: Tolerance, ignored: Ignored) -> Outcome {
-  Files { names, links } = walk.find_files(folder, ignored)
+  Files { names: present, links } = take walk.find_files(folder, ignored)
+  surveyed = Survey.without_ledger(present)
+  names = surveyed.names()
   if names.is_empty() {
     warn("the archive has no files")
     return :couldnt_run
   }
 
-  readings = contents.read_all(folder, names, none)
+  readings = contents.read_all(folder, names, surveyed)
   digests = readings.filter_map(reading => reading.digest_or_none())
   if digests.size != names.size {
     for file, reading in readings {
@@ -491,7 +493,7 @@ fn record(folder: io.Folder, tolerance: Tolerance, ignored: Ignored) -> Outcome 
 
 fn print_list(archive_path: Path, ledger_file: Path?, ignored: Ignored) -> Outcome {
   (_, surveyed) = open_archive(archive_path, ledger_file, ignored)
-  io.write_stdout(list.print(surveyed.names))
+  io.write_stdout(list.print(surveyed.names()))
   :success
 }
 
@@ -507,39 +509,39 @@ fn check(
     fail e
   }
 
-  moves = surveyed.moves
-  if recorded.is_for(surveyed.names) {
+  if recorded.is_for(surveyed.names()) {
     list_fault = test_list(recorded, list_file)
-    readings = contents.read_all(folder, surveyed.names, moves)
+    readings = contents.read_all(folder, surveyed.names(), surveyed)
     if list_fault is some(fault) {
       // Reading may take hours, and the names may have changed meanwhile.
       if readings.has(:unread(:missing))
-          or not walk.still_has(archive_path, ignored, surveyed.present()) {
+          or not walk.still_has(archive_path, ignored, surveyed.present) {
         warn_of_list(fault)
       } else {
-        advise_new_list(fault, moves is not none, not ignored.is_empty())
+        advise_new_list(fault, surveyed.has_ledger(), not ignored.is_empty())
       }
     }
 
-    return compare(recorded, surveyed.names, readings, [], moves)
+    return compare(recorded, surveyed.names(), readings, [], surveyed)
   }
 
   if list_file is some(path) {
     if read_names(recorded, path) is some(listed) {
-      if moves is some(known) and tracing.first_false_line(known.entries, listed) is some(line) {
+      if surveyed.ledger is some(traced)
+          and tracing.first_false_line(traced.entries, listed) is some(line) {
         fail FalseEntry { line }
       }
 
-      if survey.first_ignored(listed, moves, ignored) is some(name) { fail IgnoredFile { name } }
+      if surveyed.first_ignored(listed, ignored) is some(name) { fail IgnoredFile { name } }
 
       added = surveyed.additions(listed)
-      return compare(recorded, listed, contents.read_all(folder, listed, moves), added, moves)
+      return compare(recorded, listed, contents.read_all(folder, listed, surveyed), added, surveyed)
     }
 
     warn_of_list(:mismatched)
   }
 
-  io.write_stdout(report.different_names(recorded, surveyed.names.size))
+  io.write_stdout(report.different_names(recorded, surveyed.names().size))
   :inconclusive
 }
 
@@ -556,7 +558,7 @@ fn open_archive(path: Path, ledger_file: Path?, ignored: Ignored) -> (io.Folder,
               and result.1.is_traced(entries, present, traced.origins)
           }
         }
-        none => result.1.names == present and result.1.moves is none
+        none => result.1.present == present and not result.1.has_ledger()
       }
     }
   }
@@ -642,11 +644,11 @@ fn compare(
   names: [Name],
   readings: [Reading],
   added: [Name],
-  moves: Moves?,
+  surveyed: Survey,
 ) -> Outcome {
   digests = readings.map(reading => reading.digest_or_none())
   found = diagnosis.diagnose(Design.new(recorded.shape), recorded.sums, digests)
-  findings = report.findings(recorded, found, names, readings, added, moves)
+  findings = report.findings(recorded, found, names, readings, added, surveyed)
   prove readings.any(Reading.is_unreadable) == (readings.count(Reading.is_unreadable) > 0)
   io.write_stdout(findings)
   match found.verdict {

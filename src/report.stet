@@ -5,7 +5,7 @@ import ./lines
 import ./list
 import ./name { Name, escape }
 import ./page { Flaw, Page }
-import ./survey { Moves }
+import ./survey { Survey }
 
 // How a report begins.
 pub spec fn opening(verdict: Verdict, unreadable: Int, added: Int) -> [u8] {
@@ -27,8 +27,8 @@ spec fn label(verdict: Verdict, reading: Reading) -> [u8] {
 }
 
 // A suspect's number and recorded name, and then any other name that it was found under.
-spec fn naming(file: Size, name: Name, reading: Reading, moves: Moves?) -> [u8] {
-  list.entry(file, name).bytes + match survey.place_of(moves, name) {
+spec fn naming(file: Size, name: Name, reading: Reading, survey: Survey) -> [u8] {
+  list.entry(file, name).bytes + match survey.place_of(name) {
     some(place) if place != name and reading is not :unread(:missing) =>
       " -> ".bytes + escape(place)
     else => []
@@ -43,20 +43,21 @@ pub fn findings(
   names: [Name],
   readings: [Reading],
   added: [Name],
-  moves: Moves?,
+  survey: Survey,
 ) -> Text {
   spec rows = result.bytes.parts('\n')
   claim result.bytes.starts_with(
     opening(found.verdict, readings.count(Reading.is_unreadable), added.size)
   )
-  claim rows.size == 1 + found.suspects.size + added.size + (if moves is none { 0 } else { 1 }) + 1
+  claim rows.size
+    == 1 + found.suspects.size + added.size + (if survey.has_ledger() { 1 } else { 0 }) + 1
   claim result.ends_with("\n")
   claim every at, file in found.suspects {
     file < min(names.size, readings.size)
       and rows[1 + at].starts_with(
         label(found.verdict, readings[file])
           + " "
-          + naming(file, names[file], readings[file], moves)
+          + naming(file, names[file], readings[file], survey)
       )
   }
 
@@ -64,7 +65,7 @@ pub fn findings(
     rows[1 + found.suspects.size + at] == "added ".bytes + escape(name)
   }
 
-  claim moves is none or rows[rows.size - 2].starts_with("ledger: ")
+  claim if survey.has_ledger() { rows[rows.size - 2].starts_with("ledger: ") }
 
   var report = ""
   add_line(
@@ -84,12 +85,12 @@ pub fn findings(
               found.suspects[done],
               names[found.suspects[done]],
               readings[found.suspects[done]],
-              moves,
+              survey,
             )
         )
     }
 
-    entry = entry_of(file, names[file], readings[file], moves)
+    entry = entry_of(file, names[file], readings[file], survey)
     add_line(edit report, suspect_line(found.verdict, entry, readings[file]))
   }
 
@@ -104,31 +105,30 @@ pub fn findings(
     add_line(edit report, "added {escape(name)}")
   }
 
-  if moves is some(known) {
-    add_line(edit report, ledger_line(count_moved(moves, names, readings), known.set_aside()))
+  if survey.has_ledger() {
+    add_line(edit report, ledger_line(count_moved(survey, names, readings), survey.set_aside()))
   }
 
   report
 }
 
 // The other name that a recorded file was found under, if any.
-fn new_name(moves: Moves?, name: Name, reading: Reading) -> [u8]? {
-  place = try survey.place_of(moves, name)
+fn new_name(survey: Survey, name: Name, reading: Reading) -> [u8]? {
+  place = try survey.place_of(name)
   if place == name or reading is :unread(:missing) { none } else { place }
 }
 
-fn entry_of(file: Size, name: Name, reading: Reading, moves: Moves?) -> Text {
-  claim result == naming(file, name, reading, moves) and not result.has('\n')
+fn entry_of(file: Size, name: Name, reading: Reading, survey: Survey) -> Text {
+  claim result == naming(file, name, reading, survey) and not result.has('\n')
 
   entry = list.entry(file, name)
-  if new_name(moves, name, reading) is some(place) { "{entry} -> {escape(place)}" } else { entry }
+  if new_name(survey, name, reading) is some(place) { "{entry} -> {escape(place)}" } else { entry }
 }
 
-// `moves` stays optional, since wrapping it for `new_name` would copy it all for each file.
-fn count_moved(moves: Moves?, names: [Name], readings: [Reading]) -> Int {
+fn count_moved(survey: Survey, names: [Name], readings: [Reading]) -> Int {
   var moved = 0
   for file, name in names {
-    if new_name(moves, name, readings[file]) is not none { moved += 1 }
+    if new_name(survey, name, readings[file]) is not none { moved += 1 }
   }
 
   moved

@@ -8,7 +8,9 @@ fn report_of(verdict: Verdict, last: Reading, added: [Name]) -> List<Text> {
   readings[5] = :unread(:missing)
   readings[1199] = last
   found = Diagnosis { verdict, suspects: [0, 5, 1199] }
-  findings(recorded, found, names, readings, added, none).lines().map(line => copy line)
+  findings(recorded, found, names, readings, added, Survey.without_ledger(names))
+    .lines()
+    .map(line => copy line)
 }
 
 test "a conclusive report has a line for each file, even if a name tries to add one" {

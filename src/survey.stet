@@ -1,21 +1,23 @@
 // The names that an archive's files go by, and where each of those files is now.
 import ./ledger { Entry }
-import ./list
 import ./name { Ignored, Name }
 import ./tracing
 
-// With a ledger, these are the traced names. They're in byte order.
-pub type Survey { pub readonly names: List<Name>, pub readonly moves: Moves? }
-  claim if @moves is some(known) {
-    every name: Name { @names.has(name) == known.sources.has(name) }
+pub type Survey {
+  pub readonly present: List<Name>,  // all that the walk found, in byte order
+  pub readonly ledger: Traced?,      // none unless a ledger was given
+}
+  claim if @ledger is some(traced) {
+    every _, file in traced.sources { file < @present.size }
   }
 
-pub type Moves {
+// A ledger, and the names that it traces the present ones back to.
+pub type Traced {
   pub readonly entries: List<Entry>,
-  pub readonly present: List<Name>,       // all that the walk found
-  pub readonly sources: Map<Name, Size>,  // for each traced name, its file's index in `present`
+  pub readonly names: List<Name>,         // in byte order
+  pub readonly sources: Map<Name, Size>,  // for each of those, its file's index in `present`
 }
-  claim every _, file in @sources { file < @present.size }
+  claim every name: Name { @names.has(name) == @sources.has(name) }
 
   // Whatever the tracing said, no file stands for two names.
   claim every name, file in @sources {
@@ -26,7 +28,7 @@ pub type Moves {
 pub data Clash { first: Name, second: Name, origin: Name }
 
 pub fn Survey.without_ledger(take present: List<Name>) -> Survey {
-  Survey { names: present, moves: none }
+  Survey { present, ledger: none }
 }
 
 // `origins` has each file's traced name, or none if it's set aside.
@@ -62,17 +64,17 @@ pub fn Survey.with_ledger(
 
   var names = sources.keys()
   names.sort()
-  Survey { names, moves: Moves { entries, present, sources } }
+  Survey { present, ledger: Traced { entries, names, sources } }
 }
 
 // Whether it has each traced name once, in order, and knows which file that came from.
 pub spec fn Survey.is_traced(self, entries: [Entry], present: [Name], origins: [Name?]) -> Bool {
-  @moves is some(known)
-    and known.entries == entries
-    and known.present == present
-    and are_sources(known.sources, origins)
-    and @names.is_sorted()
-    and is_permutation(@names, known.sources.keys())
+  @present == present
+    and @ledger is some(traced)
+    and traced.entries == entries
+    and are_sources(traced.sources, origins)
+    and traced.names.is_sorted()
+    and is_permutation(traced.names, traced.sources.keys())
 }
 
 spec fn are_sources(sources: Map<Name, Size>, origins: [Name?]) -> Bool {
@@ -82,45 +84,105 @@ spec fn are_sources(sources: Map<Name, Size>, origins: [Name?]) -> Bool {
     }
 }
 
-// All that the walk found, by their present names.
-pub fn Survey.present(self) -> [Name] {
-  if @moves is some(known) { known.present } else { @names }
+pub fn Survey.has_ledger(self) -> Bool { @ledger is not none }
+
+// The names that are compared with the page's. With a ledger, they're the traced ones.
+pub fn Survey.names(self) -> [Name] {
+  claim result == match @ledger {
+    some(traced) => traced.names
+    none => @present
+  }
+
+  if @ledger is some(traced) { traced.names } else { @present }
 }
+
+// How many files the ledger says were added.
+pub fn Survey.set_aside(self) -> Int { @present.size - @names().size }
 
 // Where to read the file that goes by this name. With a ledger, that's none if no file traces to
 // the name, even if another file has it now.
-pub fn place_of(moves: Moves?, name: Name) -> [u8]? {
-  claim result == match moves {
-    some(known) => if known.sources.get(name) is some(file) {
-      known.present[file][..]
-    } else {
-      none
-    }
+pub fn Survey.place_of(self, name: Name) -> [u8]? {
+  claim result == match @ledger {
+    some(traced) => if traced.sources.get(name) is some(file) { @present[file][..] } else { none }
     none => name[..]
   }
 
-  known = moves else return name
-  known.present[try known.sources.get(name)]
+  traced = @ledger else return name
+  @present[try traced.sources.get(name)]
+}
+
+// No ledger gets one file read for two recorded ones, so long as the walk met each file once.
+pub proof fn no_place_is_shared(survey: Survey, name: Name, other: Name) {
+  require name != other
+  require every second in 0..survey.present.size {
+    every first in 0..second { survey.present[first] != survey.present[second] }
+  }
+
+  claim survey.place_of(name) is none or survey.place_of(name) != survey.place_of(other)
+}
+
+// Returns the present names of the files that go by no listed name, and aren't set aside.
+pub fn Survey.additions(self, listed: [Name]) -> List<Name> {
+  claim @are_additions(listed, result)
+
+  unlisted = without(@names(), listed)
+  traced = @ledger else return unlisted
+  places = unlisted.map(name => copy @present[traced.sources[name]])
+  prove places == unlisted.map(name => @source_of(traced, name))
+  places.sorted()
+}
+
+pub spec fn Survey.are_additions(self, listed: [Name], added: [Name]) -> Bool {
+  unlisted = @names().filter(name => not listed.has(name))
+  match @ledger {
+    some(traced) =>
+      added.is_sorted() and is_permutation(added, unlisted.map(name => @source_of(traced, name)))
+    none => added == unlisted
+  }
+}
+
+spec fn Survey.source_of(self, traced: Traced, name: Name) -> Name {
+  if traced.sources.get(name) is some(file) { @present.get(file) else [] } else { [] }
+}
+
+fn without(names: [Name], listed: [Name]) -> List<Name> {
+  claim result == names.filter(name => not listed.has(name))
+
+  known = Set.of(listed)
+  names.filter(name => not known.has(name))
 }
 
 // Returns the first recorded name whose file would have to be looked for among what's ignored. If
 // no file traces to it, that may be under its own name or where the ledger leaves it.
-pub fn first_ignored(recorded: [Name], moves: Moves?, ignored: Ignored) -> Name? {
-  claim (ignored.is_empty() and result is none) or any last_places(known, listed) returned left {
-    identical(known, moves)
-      and listed == recorded
-      and (result is none) == every name in recorded {
-        is_in_sight(place_of(moves, name) else name[..], ignored)
-          and if left.get(name) is some(place) { is_in_sight(place, ignored) }
-      }
-  }
+pub fn Survey.first_ignored(self, recorded: [Name], ignored: Ignored) -> Name? {
+  claim (ignored.is_empty() and result is none)
+    or any Survey.last_places(asked, listed) returned left {
+      identical(asked, self)
+        and listed == recorded
+        and (result is none) == every name in recorded {
+          is_in_sight(@place_of(name) else name[..], ignored)
+            and if left.get(name) is some(place) { is_in_sight(place, ignored) }
+        }
+    }
 
   if ignored.is_empty() { return none }
-  left = last_places(moves, recorded)
+  left = @last_places(recorded)
   recorded.first_where(name => {
-    is_covered(place_of(moves, name) else name[..], ignored)
+    is_covered(@place_of(name) else name[..], ignored)
       or (left.get(name) is some(place) and is_covered(place, ignored))
   })
+}
+
+// For each recorded name that no file traces to, where the ledger finally leaves it.
+fn Survey.last_places(self, recorded: [Name]) -> Map<Name, Name> {
+  var places = Map<Name, Name>()
+  traced = @ledger else return places
+  untraced = recorded.filter(name => not traced.sources.has(name))
+  for file, place in take tracing.follow(traced.entries, untraced) {
+    places[untraced[file]] = place
+  }
+
+  places
 }
 
 spec fn is_in_sight(place: [u8], ignored: Ignored) -> Bool {
@@ -132,48 +194,3 @@ fn is_covered(place: [u8], ignored: Ignored) -> Bool {
 
   place.split('/').any(part => ignored.has(part))
 }
-
-// For each recorded name that no file traces to, where the ledger finally leaves it.
-fn last_places(moves: Moves?, recorded: [Name]) -> Map<Name, Name> {
-  var places = Map<Name, Name>()
-  known = moves else return places
-  untraced = recorded.filter(name => not known.sources.has(name))
-  for file, place in take tracing.follow(known.entries, untraced) { places[untraced[file]] = place }
-  places
-}
-
-// No ledger gets one file read for two recorded ones, so long as the walk met each file once.
-pub proof fn no_place_is_shared(moves: Moves, name: Name, other: Name) {
-  require name != other
-  require every second in 0..moves.present.size {
-    every first in 0..second { moves.present[first] != moves.present[second] }
-  }
-
-  claim place_of(moves, name) is none or place_of(moves, name) != place_of(moves, other)
-}
-
-// Returns the present names of the files that go by no listed name, and aren't set aside.
-pub fn Survey.additions(self, listed: [Name]) -> List<Name> {
-  claim @are_additions(listed, result)
-
-  unlisted = list.additions(listed, @names)
-  moves = @moves else return unlisted
-  places = unlisted.map(name => copy moves.present[moves.sources[name]])
-  prove places == unlisted.map(name => moves.source_of(name))
-  places.sorted()
-}
-
-pub spec fn Survey.are_additions(self, listed: [Name], added: [Name]) -> Bool {
-  unlisted = @names.filter(name => not listed.has(name))
-  match @moves {
-    some(known) =>
-      added.is_sorted() and is_permutation(added, unlisted.map(name => known.source_of(name)))
-    none => added == unlisted
-  }
-}
-
-spec fn Moves.source_of(self, name: Name) -> Name {
-  if @sources.get(name) is some(file) { @present[file] } else { [] }
-}
-
-pub fn Moves.set_aside(self) -> Int { @present.size - @sources.size }
