@@ -12,6 +12,7 @@ import ./ledger
 import ./lines
 import ./list
 import ./name { Ignored, Name, escape }
+import ./outcome { Outcome }
 import ./page { Page }
 import ./report
 import ./shape { Tolerance }
@@ -74,14 +75,6 @@ Command is cli.Cli
 CheckOptions is cli.Cli { ignore as "--ignore NAME" }
 ListOptions is cli.Cli { ignore as "--ignore NAME" }
 RecordOptions is cli.Cli { tolerance as "-t --tolerance", ignore as "--ignore NAME" }
-
-table Outcome  | exit_code: u8 {
-  success      | 0
-  changed      | 1
-  couldnt_run  | 2
-  inconclusive | 3
-  bad_page     | 4
-}
 
 // Why a list couldn't name a lost file.
 type ListFault = mismatched | unreadable(io.Error)
@@ -271,16 +264,9 @@ fn run(command: Command) -> Outcome {
     }
   }
 
-  // The findings are printed as they are, and the exit code follows their verdict.
-  claim every report.findings(_, found, _, readings, added, _) returned findings {
-    fails
-      or io.printed() == findings.bytes
-        and result.exit_code == match found.verdict {
-          _ if readings.any(Reading.is_unreadable) => 3
-          :intact => if added.is_empty() { 0 } else { 1 }
-          :conclusive => 1
-          :too_many_suspects | :contradictory => 3
-        }
+  // The findings are printed as they are, and settle the exit code.
+  claim every report.findings(_, _, _, _, _, _) returned findings {
+    fails or (io.printed() == findings.text.bytes and result == findings.outcome)
   }
 
   claim if succeeds and command is :check(_, _, _) and result.exit_code <= 1 {
@@ -541,8 +527,9 @@ fn check(
     warn_of_list(:mismatched)
   }
 
-  io.write_stdout(report.different_names(recorded, surveyed.names().size))
-  :inconclusive
+  differs = report.different_names(recorded, surveyed.names().size)
+  io.write_stdout(differs.text)
+  differs.outcome
 }
 
 fn open_archive(path: Path, ledger_file: Path?, ignored: Ignored) -> (io.Folder, Survey) {
@@ -649,14 +636,8 @@ fn compare(
   digests = readings.map(reading => reading.digest_or_none())
   found = diagnosis.diagnose(Design.new(recorded.shape), recorded.sums, digests)
   findings = report.findings(recorded, found, names, readings, added, surveyed)
-  prove readings.any(Reading.is_unreadable) == (readings.count(Reading.is_unreadable) > 0)
-  io.write_stdout(findings)
-  match found.verdict {
-    _ if readings.any(Reading.is_unreadable) => :inconclusive
-    :intact if added.is_empty() => :success
-    :intact | :conclusive => :changed
-    :too_many_suspects | :contradictory => :inconclusive
-  }
+  io.write_stdout(findings.text)
+  findings.outcome
 }
 
 // These are functions because a claim can't write out a Path.

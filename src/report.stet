@@ -4,8 +4,23 @@ import ./diagnosis { Diagnosis, Verdict }
 import ./lines
 import ./list
 import ./name { Name, escape }
+import ./outcome { Outcome }
 import ./page { Flaw, Page }
 import ./survey { Survey }
+
+// What a check prints, and how it then ends.
+pub data Report { outcome: Outcome, text: Text }
+
+// Whether its first word and its exit code agree.
+pub spec fn Report.is_consistent(self) -> Bool {
+  match @outcome.exit_code {
+    0 => @text.starts_with("INTACT: ")
+    1 => @text.starts_with("CHANGED: ")
+    3 => @text.starts_with("INCONCLUSIVE: ")
+    4 => @text.starts_with("BAD PAGE: ")
+    else => false
+  }
+}
 
 // How a report begins.
 pub spec fn opening(verdict: Verdict, unreadable: Int, added: Int) -> [u8] {
@@ -44,14 +59,22 @@ pub fn findings(
   readings: [Reading],
   added: [Name],
   survey: Survey,
-) -> Text {
-  spec rows = result.bytes.parts('\n')
-  claim result.bytes.starts_with(
+) -> Report {
+  spec rows = result.text.bytes.parts('\n')
+  claim result.is_consistent()
+  claim result.outcome.exit_code == match found.verdict {
+    _ if readings.count(Reading.is_unreadable) > 0 => 3
+    :intact => if added.is_empty() { 0 } else { 1 }
+    :conclusive => 1
+    :too_many_suspects | :contradictory => 3
+  }
+
+  claim result.text.bytes.starts_with(
     opening(found.verdict, readings.count(Reading.is_unreadable), added.size)
   )
   claim rows.size
     == 1 + found.suspects.size + added.size + (if survey.has_ledger() { 1 } else { 0 }) + 1
-  claim result.ends_with("\n")
+  claim result.text.ends_with("\n")
   claim every at, file in found.suspects {
     file < min(names.size, readings.size)
       and rows[1 + at].starts_with(
@@ -67,11 +90,10 @@ pub fn findings(
 
   claim if survey.has_ledger() { rows[rows.size - 2].starts_with("ledger: ") }
 
+  unreadable = readings.count(Reading.is_unreadable)
+  outcome = outcome_of(found.verdict, unreadable, added.size)
   var report = ""
-  add_line(
-    edit report,
-    headline(recorded, found, readings.count(Reading.is_unreadable), added.size),
-  )
+  add_line(edit report, headline(outcome, recorded, found, unreadable, added.size))
   for at, file in found.suspects {
     spec so_far = report.bytes.parts('\n')
 
@@ -109,7 +131,16 @@ pub fn findings(
     add_line(edit report, ledger_line(count_moved(survey, names, readings), survey.set_aside()))
   }
 
-  report
+  Report { outcome, text: report }
+}
+
+fn outcome_of(verdict: Verdict, unreadable: Size, added: Size) -> Outcome {
+  match verdict {
+    _ if unreadable > 0 => :inconclusive
+    :intact if added == 0 => :success
+    :intact | :conclusive => :changed
+    :too_many_suspects | :contradictory => :inconclusive
+  }
 }
 
 // The other name that a recorded file was found under, if any.
@@ -164,16 +195,26 @@ fn suspect_line(verdict: Verdict, entry: Str, reading: Reading) -> Text {
   }
 }
 
-fn headline(recorded: Page, found: Diagnosis, unreadable: Size, added: Size) -> Text {
+fn headline(
+  outcome: Outcome,
+  recorded: Page,
+  found: Diagnosis,
+  unreadable: Size,
+  added: Size,
+) -> Text {
+  proved require outcome == outcome_of(found.verdict, unreadable, added)
   claim result.bytes.starts_with(opening(found.verdict, unreadable, added)) and not result.has('\n')
 
   files = recorded.shape.files.with_noun("file", "files")
   additions: Text = if added > 0 { ", and {added.with_commas()} added" } else { "" }
+  if outcome is :success { return "INTACT: no change in {files}" }
+  if outcome is :changed {
+    return "CHANGED: {found.suspects.size.with_commas()} of {files}{additions}"
+  }
+
   match found.verdict {
-    :intact | :conclusive if unreadable > 0 =>
+    :intact | :conclusive =>
       "INCONCLUSIVE: {unreadable.with_commas()} of {files} couldn't be read, and may be unchanged"
-    :intact if added == 0 => "INTACT: no change in {files}"
-    :intact | :conclusive => "CHANGED: {found.suspects.size.with_commas()} of {files}{additions}"
     :too_many_suspects =>
       "INCONCLUSIVE: {found.suspects.size.with_commas()} suspects remain, and the tolerance is"
         + " {recorded.shape.tolerance}; some may be unchanged"
@@ -182,11 +223,12 @@ fn headline(recorded: Page, found: Diagnosis, unreadable: Size, added: Size) -> 
   }
 }
 
-pub fn different_names(recorded: Page, count: Size) -> Text {
-  claim result.starts_with("INCONCLUSIVE: ")
+pub fn different_names(recorded: Page, count: Size) -> Report {
+  claim result.outcome is :inconclusive and result.is_consistent()
 
-  "INCONCLUSIVE: files were added, removed or renamed"
+  text = "INCONCLUSIVE: files were added, removed or renamed"
     + " (the page has {recorded.shape.files.with_commas()}, and the archive {count.with_commas()})\n"
+  Report { outcome: :inconclusive, text }
 }
 
 pub fn damaged_lines(damage: lines.Damage) -> Text {

@@ -8,7 +8,7 @@ fn report_of(verdict: Verdict, last: Reading, added: [Name]) -> List<Text> {
   readings[5] = :unread(:missing)
   readings[1199] = last
   found = Diagnosis { verdict, suspects: [0, 5, 1199] }
-  findings(recorded, found, names, readings, added, Survey.without_ledger(names))
+  findings(recorded, found, names, readings, added, Survey.without_ledger(names)).text
     .lines()
     .map(line => copy line)
 }
