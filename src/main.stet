@@ -1,16 +1,17 @@
 // The command line. Pages and reports go to standard output, and no file is ever written.
 import cli
-import cores
 import io
 import system
-import tasks
 import time
+import ./archive { Archive, Opened }
 import ./contents { Reading }
 import ./design { Design }
 import ./diagnosis
+import ./given_list { Advice, Warning }
 import ./ledger
 import ./lines
 import ./list
+import ./messages { warn, warn_of_ledger_lines }
 import ./name { Ignored, Name, escape }
 import ./outcome { Outcome }
 import ./page { Page }
@@ -76,9 +77,6 @@ CheckOptions is cli.Cli { ignore as "--ignore NAME" }
 ListOptions is cli.Cli { ignore as "--ignore NAME" }
 RecordOptions is cli.Cli { tolerance as "-t --tolerance", ignore as "--ignore NAME" }
 
-// Why a list couldn't name a lost file.
-type ListFault = mismatched | unreadable(io.Error)
-
 // An entry of the ledger that the recorded names show to be false.
 type FalseEntry { line: Int }
 
@@ -109,11 +107,11 @@ fn main() -> u8 {
     match e {
       io.Error(problem) => warn(problem.unquoted())
       walk.Changed(_) => warn("the archive changed while it was being listed")
-      ledger.Malformed(malformed) => warn_of_lines(malformed.lines, "is malformed")
+      ledger.Malformed(malformed) => warn_of_ledger_lines(malformed.lines, "is malformed")
       Clash(clash) => warn(
         "{escape(clash.first)} and {escape(clash.second)} both trace to" + " {escape(clash.origin)}"
       )
-      FalseEntry(entry) => warn_of_lines([entry.line], "covers a recorded file")
+      FalseEntry(entry) => warn_of_ledger_lines([entry.line], "covers a recorded file")
       IgnoredFile(file) => warn("--ignore covers the recorded file {escape(file.name)}")
     }
 
@@ -153,17 +151,17 @@ fn run(command: Command) -> Outcome {
   }
 
   // Files are read and reported where the ledger that was given leads, if there is one.
-  claim before open_archive(_, ledger_file, _) { ledger_file == command.ledger_file() }
+  claim before Archive.open(given) { given.ledger_file == command.ledger_file() }
   claim before contents.read_all(_, _, surveyed) {
     if command is :record(_, _) {
       not surveyed.has_ledger()
     } else {
-      any open_archive(_, _, _) returned opened { identical(surveyed, opened.1) }
+      any Archive.open(_) returned opened { identical(surveyed, opened.survey) }
     }
   }
 
   claim before report.findings(_, _, _, _, _, surveyed) {
-    any open_archive(_, _, _) returned opened { identical(surveyed, opened.1) }
+    any Archive.open(_) returned opened { identical(surveyed, opened.survey) }
   }
 
   // The walk passes over the names that were given, and no others.
@@ -182,7 +180,7 @@ fn run(command: Command) -> Outcome {
 
   // Every other name in the archive is reported as added.
   claim before report.findings(_, _, names, _, added, _) {
-    any open_archive(_, _, _) returned opened { opened.1.are_additions(names, added) }
+    any Archive.open(_) returned opened { opened.survey.are_additions(names, added) }
   }
 
   // The findings are only withheld if the page is bad, or no names at hand are the page's.
@@ -194,7 +192,7 @@ fn run(command: Command) -> Outcome {
 
   claim before report.different_names(used, _) {
     page.read returned used
-      and (any open_archive(_, _, _) returned opened { not used.has_names(opened.1.names()) })
+      and (any Archive.open(_) returned opened { not used.has_names(opened.survey.names()) })
       and every io.read(_, _) returned typed {
         not (list.read(typed) is some(names) and used.has_names(names))
       }
@@ -209,26 +207,29 @@ fn run(command: Command) -> Outcome {
   claim if command is :check(_, _, options) and options.list is not none {
     page.read never returned _
       or is_list_good()
-      or warn_of_list called
-      or advise_new_list called
-      or (fails and are_names_different() and is_list_unreadable())
+      or Warning.print called
+      or (fails and are_names_different() and given_list.is_unreadable())
   }
 
   // What's said of a list is so.
-  claim before warn_of_list(fault) { has_fault(fault) }
-  claim before advise_new_list(fault, _, _) { has_fault(fault) }
+  claim before Warning.print(warning) {
+    any page.read(_) returned recorded { given_list.has_fault(recorded, warning.fault) }
+  }
 
   // A new list is only advised if the archive has the page's names, and none has gone since.
-  claim before advise_new_list(_, has_ledger, is_ignoring) {
-    are_names_the_same()
-      and has_ledger == (command.ledger_file() is not none)
-      and is_ignoring == not command.ignored().is_empty()
-      and any contents.read_all(_, _, _) returned readings { not readings.has(:unread(:missing)) }
+  claim before Warning.print(warning) {
+    if warning.advice is some(advice) {
+      are_names_the_same()
+        and advice.has_ledger == (command.ledger_file() is not none)
+        and advice.is_ignoring == not command.ignored().is_empty()
+        and any contents.read_all(_, _, _) returned readings { not readings.has(:unread(:missing)) }
+    }
   }
 
   // And only if, once the files had been read, it was seen to have the names that it began with.
-  claim before advise_new_list(_, _, _) {
-    after contents.read_all(_, _, _) returned _ { walk.still_has returned true }
+  claim before Warning.print(warning) {
+    warning.advice is none
+      or after contents.read_all(_, _, _) returned _ { walk.still_has returned true }
   }
 
   claim before walk.still_has(_, passed_over, names) {
@@ -238,8 +239,8 @@ fn run(command: Command) -> Outcome {
 
   // If the archive has the page's names, the findings are made from those, and not from a list.
   claim before report.findings(used, _, names, _, _, _) {
-    every open_archive(_, _, _) returned opened {
-      not used.has_names(opened.1.names()) or names == opened.1.names()
+    every Archive.open(_) returned opened {
+      not used.has_names(opened.survey.names()) or names == opened.survey.names()
     }
   }
 
@@ -290,7 +291,7 @@ fn run(command: Command) -> Outcome {
 
   // A ledger is only held against a list if the names differ, and then against the page's names.
   claim before tracing.first_false_line(entries, _) {
-    are_names_different() and read_ledger returned entries
+    are_names_different() and archive.read_ledger returned entries
   }
 
   claim before tracing.first_false_line(_, names) {
@@ -308,7 +309,7 @@ fn run(command: Command) -> Outcome {
   }
 
   // A page that can't be read is reported as such, before the ledger or the archive is looked at.
-  claim before read_ledger(_) { command is not :check(_, _, _) or page.read returned _ }
+  claim before archive.read_ledger(_) { command is not :check(_, _, _) or page.read returned _ }
   claim if succeeds { (result.exit_code == 4) == (page.read failed _) }
   claim before walk.find_files(_, _) { page.read never failed _ }
   claim before io.Folder.open_to_read(_) { command is not :check(_, _, _) or page.read returned _ }
@@ -375,7 +376,7 @@ fn run(command: Command) -> Outcome {
   }
 
   claim before list.print(names) {
-    any open_archive(_, _, _) returned opened { names == opened.1.names() }
+    any Archive.open(_) returned opened { names == opened.survey.names() }
   }
 
   // A command fails exactly when input that it needs is refused or can't be read, or its output
@@ -387,7 +388,7 @@ fn run(command: Command) -> Outcome {
       or is_recorded_file_ignored()
       or io.reader_or_stdin failed _
       or io.Reader.read_all failed _
-      or (are_names_different() and is_list_unreadable())
+      or (are_names_different() and given_list.is_unreadable())
       or io.write_stdout failed _)
 
   // There's one pass over the files' contents.
@@ -416,36 +417,23 @@ fn run(command: Command) -> Outcome {
 
 spec fn are_names_the_same() -> Bool {
   any page.read(_) returned recorded {
-    any open_archive(_, _, _) returned opened { recorded.has_names(opened.1.names()) }
+    any Archive.open(_) returned opened { recorded.has_names(opened.survey.names()) }
   }
 }
 
-spec fn are_names_different() -> Bool { open_archive returned _ and not are_names_the_same() }
+spec fn are_names_different() -> Bool { Archive.open returned _ and not are_names_the_same() }
 
 spec fn is_list_good() -> Bool {
-  any page.read(_) returned recorded {
-    any io.read(_, _) returned typed {
-      list.read(typed) is some(names) and recorded.has_names(names)
-    }
-  }
-}
-
-spec fn is_list_unreadable() -> Bool {
-  io.read failed _ or any read_list(_, _) failed e { e.reason is :too_large }
+  any page.read(_) returned recorded { given_list.is_good(recorded) }
 }
 
 spec fn is_ledger_refused() -> Bool {
-  read_ledger failed _ or Survey.with_ledger failed _ or tracing.first_false_line returned some(_)
+  archive.read_ledger failed _
+    or Survey.with_ledger failed _
+    or tracing.first_false_line returned some(_)
 }
 
 spec fn is_recorded_file_ignored() -> Bool { Survey.first_ignored returned some(_) }
-
-spec fn has_fault(fault: ListFault) -> Bool {
-  match fault {
-    :mismatched => io.read returned _ and not is_list_good()
-    :unreadable(_) => is_list_unreadable()
-  }
-}
 
 fn record(folder: io.Folder, tolerance: Tolerance, ignored: Ignored) -> Outcome {
   Files { names: present, links } = take walk.find_files(folder, ignored)
@@ -478,7 +466,8 @@ fn record(folder: io.Folder, tolerance: Tolerance, ignored: Ignored) -> Outcome 
 }
 
 fn print_list(archive_path: Path, ledger_file: Path?, ignored: Ignored) -> Outcome {
-  (_, surveyed) = open_archive(archive_path, ledger_file, ignored)
+  opened = Archive { path: archive_path, ignored, ledger_file }.open()
+  surveyed = opened.survey
   io.write_stdout(list.print(surveyed.names()))
   :success
 }
@@ -490,21 +479,23 @@ fn check(
   ledger_file: Path?,
   ignored: Ignored,
 ) -> Outcome {
-  (folder, surveyed) = open_archive(archive_path, ledger_file, ignored) catch e {
-    if test_list(recorded, list_file) is some(fault) { warn_of_list(fault) }
+  opened = Archive { path: archive_path, ignored, ledger_file }.open() catch e {
+    if given_list.find_fault(recorded, list_file) is some(fault) { Warning { fault }.print() }
     fail e
   }
 
+  Opened { folder, survey: surveyed, .. } = opened
   if recorded.is_for(surveyed.names()) {
-    list_fault = test_list(recorded, list_file)
+    list_fault = given_list.find_fault(recorded, list_file)
     readings = contents.read_all(folder, surveyed.names(), surveyed)
     if list_fault is some(fault) {
       // Reading may take hours, and the names may have changed meanwhile.
       if readings.has(:unread(:missing))
           or not walk.still_has(archive_path, ignored, surveyed.present) {
-        warn_of_list(fault)
+        Warning { fault }.print()
       } else {
-        advise_new_list(fault, surveyed.has_ledger(), not ignored.is_empty())
+        advice = Advice { has_ledger: surveyed.has_ledger(), is_ignoring: not ignored.is_empty() }
+        Warning { fault, advice }.print()
       }
     }
 
@@ -512,7 +503,7 @@ fn check(
   }
 
   if list_file is some(path) {
-    if read_names(recorded, path) is some(listed) {
+    if given_list.load_names(recorded, path) is some(listed) {
       if surveyed.ledger is some(traced)
           and tracing.first_false_line(traced.entries, listed) is some(line) {
         fail FalseEntry { line }
@@ -524,106 +515,12 @@ fn check(
       return compare(recorded, listed, contents.read_all(folder, listed, surveyed), added, surveyed)
     }
 
-    warn_of_list(:mismatched)
+    Warning { fault: :mismatched }.print()
   }
 
   differs = report.different_names(recorded, surveyed.names().size)
   io.write_stdout(differs.text)
   differs.outcome
-}
-
-fn open_archive(path: Path, ledger_file: Path?, ignored: Ignored) -> (io.Folder, Survey) {
-  // The names are those that the walk found, traced through the ledger if there is one.
-  claim if succeeds {
-    any walk.find_files(_, _) returned listing {
-      present = listing.names
-      match ledger_file {
-        some(file) => any read_ledger(asked) returned entries {
-          asked == file and any tracing.trace(used, walked) returned traced {
-            used == entries
-              and walked == present
-              and result.1.is_traced(entries, present, traced.origins)
-          }
-        }
-        none => result.1.present == present and not result.1.has_ledger()
-      }
-    }
-  }
-
-  // The ledger comes first, since the walk may take minutes.
-  given = if ledger_file is some(file) { read_ledger(file) } else { none }
-  folder = io.Folder.open_to_read(path)
-  present = walk.find_files(folder, ignored).names
-  entries = given else return (folder, Survey.without_ledger(present))
-
-  traced = tracing.trace(entries, present)
-  warn_of_lines(traced.idle_lines, "covers no file")
-  (folder, Survey.with_ledger(entries, present, traced.origins))
-}
-
-fn read_ledger(path: Path) -> List<ledger.Entry> {
-  ledger.read(within_memory(path, () => io.reader(path).read_all()))
-}
-
-// Returns the list's names, if they're the page's.
-fn vouched_names(recorded: Page, typed: [u8]) -> List<Name>? {
-  listed = try list.read(typed)
-  if recorded.is_for(listed) { listed } else { none }
-}
-
-fn read_names(recorded: Page, path: Path) -> List<Name>? {
-  claim if succeeds and result is some(listed) { recorded.has_names(listed) }
-
-  read_list(path, typed => vouched_names(recorded, typed))
-}
-
-// This keeps none of the list's names, so that they take no memory from the rest of the check.
-fn test_list(recorded: Page, list_file: Path?) -> ListFault? {
-  path = try list_file
-  is_good = read_list(path, typed => vouched_names(recorded, typed) is not none) catch e {
-    return :unreadable(e)
-  }
-
-  if is_good { none } else { :mismatched }
-}
-
-// Returns what `parse` makes of a list.
-fn read_list<R: Copy + Owned>(path: Path, parse: pure fn([u8]) -> R) -> R {
-  // A task mustn't hold its core for long. Unlike `cores.compute`, a map has a provable result.
-  within_memory(path, () => cores.map([io.read(path)], typed => parse(typed))[0])
-}
-
-// If reading a file takes too much memory, this fails, and doesn't end the program.
-fn within_memory<R: Copy + Owned>(path: Path, load: concurrent fn() -> R fails io.Error) -> R {
-  tasks.isolated(() => load()) catch tasks.StopReport(stop) {
-    if stop.reason is not :memory { panic("reading a file was stopped: {stop}") }
-    fail io.error(path, :too_large)
-  }
-}
-
-fn warn_of_list(fault: ListFault) {
-  claim io.print_error.calls.size == 1
-
-  match fault {
-    :mismatched => warn("the list doesn't match the page, so it wasn't used")
-    :unreadable(e) => warn(e.unquoted())
-  }
-}
-
-// This is only for names that match the page. Once they differ, a new list would replace the only
-// record of the old ones.
-fn advise_new_list(fault: ListFault, has_ledger: Bool, is_ignoring: Bool) {
-  claim io.print_error.calls.size == 1
-
-  var command = "onepage list"
-  if has_ledger { command.add(" --ledger") }
-  if is_ignoring { command.add(" --ignore") }
-
-  advice = "make a new one with `{command}` while the names still match"
-  match fault {
-    :mismatched => warn("the list doesn't match the page; {advice}")
-    :unreadable(e) => warn("can't read the list {e.unquoted()}; {advice}")
-  }
 }
 
 fn compare(
@@ -653,11 +550,3 @@ fn warn_of_links(count: Size, first: Name) {
       + " ({count.with_commas()} found; the first is {escape(first)})"
   )
 }
-
-fn warn_of_lines(numbers: [Int], problem: Str) {
-  claim io.print_error.calls.size == numbers.size
-
-  for number in numbers { warn("ledger line {number} {problem}") }
-}
-
-fn warn(message: Str) { io.print_error("onepage: {message}") }
