@@ -2,25 +2,24 @@
 import cli
 import io
 import system
-import time
 import ./archive { Archive, Opened }
+import ./commands/list
+import ./commands/record
 import ./contents { Reading }
 import ./design { Design }
 import ./diagnosis
 import ./given_list { Advice, Warning }
 import ./ledger
 import ./lines
-import ./list
 import ./messages { warn, warn_of_ledger_lines }
 import ./name { Ignored, Name, escape }
 import ./outcome { Outcome }
 import ./page { Page }
 import ./report
 import ./shape { Tolerance }
-import ./sums
 import ./survey { Clash, Survey }
 import ./tracing
-import ./walk { Files }
+import ./walk
 
 // Condenses an archive into a page of checksums, from which a few changed files can be named.
 type Command =
@@ -133,6 +132,21 @@ fn run_if_safe(command: Command) -> Outcome {
 }
 
 fn run(command: Command) -> Outcome {
+  // `record` and `list` get what the user gave, and have their own claims.
+  claim before record.run(path, ignored, tolerance) {
+    command is :record(folder, options)
+      and path == folder.path()
+      and ignored == command.ignored()
+      and tolerance == options.tolerance
+  }
+
+  claim before list.run(given) {
+    command is :list(folder, _)
+      and given.path == folder.path()
+      and given.ignored == command.ignored()
+      and given.ledger_file == command.ledger_file()
+  }
+
   // No file is blamed except from a page that passed its checks, and under that page's names.
   claim before report.findings(used, _, _, _, _, _) { page.read returned used }
   claim before report.findings(used, _, names, _, _, _) { used.has_names(names) }
@@ -193,9 +207,7 @@ fn run(command: Command) -> Outcome {
   claim before report.different_names(used, _) {
     page.read returned used
       and (any Archive.open(_) returned opened { not used.has_names(opened.survey.names()) })
-      and every io.read(_, _) returned typed {
-        not (list.read(typed) is some(names) and used.has_names(names))
-      }
+      and not given_list.is_good(used)
   }
 
   // The list that's read is the one that was given, and only after a good page.
@@ -323,62 +335,6 @@ fn run(command: Command) -> Outcome {
     }
   }
 
-  // `record` prints the page for the names that it listed and the digests that it read, with the
-  // smallest design for the tolerance. Or else it prints nothing.
-  claim if succeeds and command is :record(_, options) {
-    if result.exit_code == 0 {
-      io.printed() is some(out)
-        and any Page.new(_, _, names, digests) returned made {
-          page.spells(out, made)
-            and made.is_sound()
-            and made.shape.tolerance == options.tolerance
-            and made.has_names(names)
-            and any Design.new(chosen) returned design {
-              chosen == made.shape and sums.are_all_right(made.sums, design, digests)
-            }
-        }
-    } else {
-      result.exit_code == 2 and io.printed() == []
-    }
-  }
-
-  claim before Page.new(_, _, names, digests) {
-    (any walk.find_files(_, _) returned listing { listing.names == names })
-      and contents.read_all(_, names, _) returned digests.map(Reading.digest)
-  }
-
-  // The page bears the date on which it was made.
-  claim before Page.new(date, _, _, _) {
-    any Clock.now() returned now { date == time.date(now) }
-  }
-
-  // A page comes with a warning if the walk found any links, and nothing else does.
-  claim if succeeds and command is :record(_, _) and result.exit_code == 0 {
-    warn_of_links called or any walk.find_files(_, _) returned listing { listing.links.is_empty() }
-  }
-
-  claim before warn_of_links(count, _) {
-    Page.new returned _
-      and any walk.find_files(_, _) returned listing { count == listing.links.size > 0 }
-  }
-
-  // It only refuses for an empty archive, or a file that it can't read.
-  claim if succeeds and command is :record(_, _) and result.exit_code != 0 {
-    (any walk.find_files(_, _) returned listing { listing.names.is_empty() })
-      or any contents.read_all(_, _, _) returned readings {
-        any reading in readings { reading is :unread(_) }
-      }
-  }
-
-  // `list` prints the archive's names.
-  claim if succeeds and command is :list(_, _) {
-    result.exit_code == 0 and any list.print(_) returned text { io.printed() == text.bytes }
-  }
-
-  claim before list.print(names) {
-    any Archive.open(_) returned opened { names == opened.survey.names() }
-  }
-
   // A command fails exactly when input that it needs is refused or can't be read, or its output
   // can't be written.
   claim fails
@@ -396,9 +352,9 @@ fn run(command: Command) -> Outcome {
 
   ignored = command.ignored()
   match command {
-    :record(folder, options) =>
-      record(io.Folder.open_to_read(folder.path()), options.tolerance, ignored)
-    :list(folder, options) => print_list(folder.path(), options.ledger?.path(), ignored)
+    :record(folder, options) => record.run(folder.path(), ignored, options.tolerance)
+    :list(folder, options) =>
+      list.run(Archive { path: folder.path(), ignored, ledger_file: options.ledger?.path() })
     :check(folder, page_file, options) => {
       typed = io.reader_or_stdin(page_file.path()).read_all()
       recorded = page.read(typed) catch e {
@@ -434,43 +390,6 @@ spec fn is_ledger_refused() -> Bool {
 }
 
 spec fn is_recorded_file_ignored() -> Bool { Survey.first_ignored returned some(_) }
-
-fn record(folder: io.Folder, tolerance: Tolerance, ignored: Ignored) -> Outcome {
-  Files { names: present, links } = take walk.find_files(folder, ignored)
-  surveyed = Survey.without_ledger(present)
-  names = surveyed.names()
-  if names.is_empty() {
-    warn("the archive has no files")
-    return :couldnt_run
-  }
-
-  readings = contents.read_all(folder, names, surveyed)
-  digests = readings.filter_map(reading => reading.digest_or_none())
-  if digests.size != names.size {
-    for file, reading in readings {
-      if reading is :unread(reason) { warn("can't read {escape(names[file])}: {reason}") }
-    }
-
-    return :couldnt_run
-  }
-
-  printed = Page.new(time.date(Clock.now()), tolerance, names, digests).print()
-  io.write_stdout(printed)
-  sheets = printed.count("\n").ceil_div(page.lines_per_sheet)
-  if sheets > 1 {
-    warn("this page takes {sheets} sheets; a lower tolerance makes a shorter one")
-  }
-
-  if links.min() is some(first) { warn_of_links(links.size, first) }
-  :success
-}
-
-fn print_list(archive_path: Path, ledger_file: Path?, ignored: Ignored) -> Outcome {
-  opened = Archive { path: archive_path, ignored, ledger_file }.open()
-  surveyed = opened.survey
-  io.write_stdout(list.print(surveyed.names()))
-  :success
-}
 
 fn check(
   archive_path: Path,
@@ -541,12 +460,3 @@ fn compare(
 fn stdout_path() -> Path { "/dev/stdout" }
 
 fn stderr_path() -> Path { "/dev/stderr" }
-
-fn warn_of_links(count: Size, first: Name) {
-  claim io.print_error.calls.size == 1
-
-  warn(
-    "symbolic links aren't followed, so what's beyond them isn't covered"
-      + " ({count.with_commas()} found; the first is {escape(first)})"
-  )
-}
