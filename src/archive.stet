@@ -60,5 +60,7 @@ pub fn Archive.open(self) -> Opened {
 }
 
 fn read_ledger(path: Path) -> List<ledger.Entry> {
+  claim if io.Reader.read_all failed _ { fails }
+
   ledger.read(memory.guard(path, () => io.reader(path).read_all()))
 }

@@ -8,16 +8,17 @@ import ./outcome { Outcome }
 import ./page { Flaw, Page }
 import ./survey { Survey }
 
-// What a check prints, and how it then ends.
-pub data Report { outcome: Outcome, text: Text }
+// What a check prints about an archive, and how it then ends.
+pub type Report { pub readonly outcome: Outcome, pub readonly text: Text }
+  claim agrees(@text, @outcome) and @outcome is not :bad_page
 
-// Whether its first word and its exit code agree.
-pub spec fn Report.is_consistent(self) -> Bool {
-  match @outcome.exit_code {
-    0 => @text.starts_with("INTACT: ")
-    1 => @text.starts_with("CHANGED: ")
-    3 => @text.starts_with("INCONCLUSIVE: ")
-    4 => @text.starts_with("BAD PAGE: ")
+// Whether a report's first word and its exit code agree.
+pub spec fn agrees(text: [u8], outcome: Outcome) -> Bool {
+  match outcome.exit_code {
+    0 => text.starts_with("INTACT: ")
+    1 => text.starts_with("CHANGED: ")
+    3 => text.starts_with("INCONCLUSIVE: ")
+    4 => text.starts_with("BAD PAGE: ")
     else => false
   }
 }
@@ -61,7 +62,6 @@ pub fn findings(
   survey: Survey,
 ) -> Report {
   spec rows = result.text.bytes.parts('\n')
-  claim result.is_consistent()
   claim result.outcome.exit_code == match found.verdict {
     _ if readings.count(Reading.is_unreadable) > 0 => 3
     :intact => if added.is_empty() { 0 } else { 1 }
@@ -224,7 +224,7 @@ fn headline(
 }
 
 pub fn different_names(recorded: Page, count: Size) -> Report {
-  claim result.outcome is :inconclusive and result.is_consistent()
+  claim result.outcome is :inconclusive
 
   text = "INCONCLUSIVE: files were added, removed or renamed"
     + " (the page has {recorded.shape.files.with_commas()}, and the archive {count.with_commas()})\n"
