@@ -12,7 +12,8 @@ import ./messages { warn, warn_of_ledger_lines }
 import ./name { Ignored, escape }
 import ./outcome { Outcome }
 import ./shape { Tolerance }
-import ./survey { Clash }
+import ./survey { Clash, Survey }
+import ./tracing
 import ./walk
 
 // Condenses an archive into a page of checksums, from which a few changed files can be named.
@@ -141,7 +142,7 @@ fn run(command: Command) -> Outcome {
       and list_file == options.list?.path()
   }
 
-  // It's run once, and has the last word. Nothing else reads a file, prints or speaks of a list.
+  // It's run once, and has the last word. Nothing else reads a file or prints.
   claim record.run.calls.size + list.run.calls.size + check.run.calls.size == 1
   claim if succeeds {
     record.run returned result or list.run returned result or check.run returned result
@@ -151,7 +152,11 @@ fn run(command: Command) -> Outcome {
 
   claim never uses files except [record.run, list.run, check.run]
   claim never uses Stdout except [record.run, list.run, check.run]
+
+  // Nor does anything else speak of a list, or hold one against the ledger or `--ignore`.
   claim never uses given_list.Warning.print except [check.run]
+  claim never uses tracing.first_false_line except [check.by_list]
+  claim never uses Survey.first_ignored except [check.by_list]
 
   match command {
     :record(_, options) => record.run(command.folder(), command.ignored(), options.tolerance)

@@ -56,7 +56,7 @@ pub fn still_has(path: Path, ignored: Ignored, names: [Name]) -> Bool {
 // on until the folders' times show that none has changed since the walk before.
 fn confirm(folder: io.Folder, ignored: Ignored, names: [Name], take first_times: Times?) {
   claim if succeeds {
-    any walk<Int>(_, _, _) returned again { again.tally == names.size }
+    count_expected called and any walk<Int>(_, _, _) returned again { again.tally == names.size }
   }
 
   claim before count_expected(_, expected) { expected == names }

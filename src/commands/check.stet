@@ -151,11 +151,10 @@ spec fn is_opened(opened: Opened) -> Bool {
 fn by_own_names(recorded: Page, opened: Opened, list_file: Path?) -> Answer {
   proved require recorded.has_names(opened.survey.names())
 
-  // No list changes the report or stops the check, and no ledger is held against it.
+  // No list changes the report or stops the check.
   claim succeeds and is_compared(recorded, opened, opened.survey.names(), result.report)
   claim compare.calls.size <= 1
   claim never uses files except [given_list.find_fault, compare, walk.still_has]
-  claim tracing.first_false_line never called and Survey.first_ignored never called
 
   // A new list is only advised if no file was missing, and once the files had been read, the
   // archive was seen to have the names that it began with.
