@@ -35,7 +35,8 @@ pub fn load_names(recorded: Page, path: Path) -> List<Name>? {
   parse_file(path, typed => if_vouched_for(list.read(typed), recorded))
 }
 
-// This keeps none of the list's names, so that they take no memory from the rest of the check.
+// Says what's wrong with the list, if one was given. This keeps none of the list's names, so that
+// they take no memory from the rest of the check.
 pub fn find_fault(recorded: Page, list_file: Path?) -> Fault? {
   path = try list_file
   matches = parse_file(
@@ -61,8 +62,8 @@ fn parse_file<R: Copy + Owned>(path: Path, parse: pure fn([u8]) -> R) -> R {
 // What the user is told of a bad list.
 pub data Warning { fault: Fault, advice: Advice? = none }
 
-// To make a new list, with the options that the check had. This is only for names that match the
-// page. Once they differ, a new list would replace the only record of the old ones.
+// The advice is to make a new list, with the options that the check had. This is only for names
+// that match the page. Once they differ, a new list would replace the only record of the old ones.
 pub data Advice { has_ledger: Bool, is_ignoring: Bool }
 
 pub fn Warning.print(self) {

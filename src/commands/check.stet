@@ -93,6 +93,7 @@ spec fn is_damage_printed(damage: lines.Damage) -> Bool {
   any report.damaged_lines(given) returned text { given == damage and io.printed() == text.bytes }
 }
 
+// What a check has to say, on standard output and on standard error.
 data Answer { report: Report, list_warning: Warning? = none }
 
 // Opens the archive, and has it checked. Only this function speaks of the list.

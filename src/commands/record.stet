@@ -30,6 +30,7 @@ pub fn run(path: Path, ignored: Ignored, tolerance: Tolerance) -> Outcome {
   }
 
   claim never uses Stdout except [print_page]
+  claim never uses warn_of_links except [print_page]
   claim print_page.calls.size <= 1
   claim if succeeds {
     if is_empty() or is_any_unread() {
@@ -42,7 +43,6 @@ pub fn run(path: Path, ignored: Ignored, tolerance: Tolerance) -> Outcome {
   // It fails exactly when the archive can't be listed, or the page can't be written.
   claim fails
     == (io.Folder.open_to_read failed _ or walk.find_files failed _ or print_page failed _)
-  claim never uses warn_of_links except [print_page]
 
   folder = io.Folder.open_to_read(path)
   Files { names: present, links } = take walk.find_files(folder, ignored)
